@@ -1,0 +1,23 @@
+# Notes
+
+## Open questions about the spec
+- **Is a CR before the LF allowed?** The spec names only spaces and LF, so a CR, a tab or a
+  byte-order mark is part of a word, and makes its line `malformed`.
+- **What if standard input can't be read?** The spec says "otherwise the exit is 0", but that would
+  pass off a run that was cut short as a whole one. The program gives the reason on standard error,
+  and exits with 1.
+
+## Rules that must always hold
+1. A lock never forgets a revocation that it has learned, whatever is replayed, lost or crashed,
+   and never knows of one that the office didn't make (P1, P4).
+2. A door opens exactly when the card's grant is at least as new as what the lock knows (P2).
+3. Once a lock has denied a grant, it never opens for that grant again (P5).
+4. A card carries the N latest notices that it was given, and no more (P3, R4).
+5. A lock that's down keeps its table, learns nothing, teaches nothing and opens for nobody (R7).
+6. A bad event changes nothing and stops the run, and the earlier answers stand.
+
+## Other rules that a user would notice
+- The arguments are either none, or `--carry` and a number written as in an event. Anything else is
+  bad, including `--help`, `--carry=5` and a second `--carry`.
+- `office` is neither a lock nor a card, so only `show` can name it. A badge may be called `office`.
+- A tap with an unknown card is `unknown`, even if the lock is down.
