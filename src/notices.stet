@@ -1,0 +1,94 @@
+// Tables of revocation notices, and the three things that are done with one: merge, decide and
+// trim.
+
+pub type Badge = Text
+pub type Generation = Int where it >= 1
+pub type Serial = Int where it >= 1
+
+// A notice's badge is its key in a table.
+pub data Notice { generation: Generation, serial: Serial }
+pub data Grant { badge: Badge, generation: Generation }
+
+pub type Table { pub readonly notices: Map<Badge, Notice> = Map() }
+
+pub fn Table.new() -> Table { Table {} }
+
+// R1
+pub fn Table.generation(self, badge: Badge) -> Generation {
+  claim if @notices.has(badge) { result == @notices[badge].generation } else { result == 1 }
+
+  @notices.get(badge)?.generation else 1
+}
+
+// Decide (P2).
+pub fn Table.allows(self, grant: Grant) -> Bool {
+  claim result == (grant.generation >= @generation(grant.badge))
+
+  if @notices.get(grant.badge) is some(notice) {
+    grant.generation >= notice.generation
+  } else {
+    true
+  }
+}
+
+// Stores a notice, unless the table's notice for that badge is as new already.
+pub fn Table.learn(edit self, badge: Badge, notice: Notice) {
+  if @notices.get(badge) is some(known) and known.generation >= notice.generation { return }
+  @notices[badge] = notice
+}
+
+// Merge (P1).
+pub fn Table.merge(edit self, source: Table) {
+  claim every badge: Badge {
+    @notices.has(badge) == ((old self).notices.has(badge) or source.notices.has(badge))
+  }
+
+  claim every badge: Badge {
+    @generation(badge) == max((old self).generation(badge), source.generation(badge))
+  }
+
+  // A notice is kept whole, so that its serial stays with its generation.
+  claim every badge, notice in @notices {
+    (old self).notices.get(badge) == notice or source.notices.get(badge) == notice
+  }
+
+  // No merge lets in a grant that either table refuses, however stale the other one is.
+  claim every grant: Grant {
+    @allows(grant) == ((old self).allows(grant) and source.allows(grant))
+  }
+
+  for badge, notice in source.notices { @learn(badge, notice) }
+}
+
+// Trim (P3).
+pub fn Table.trim(edit self, limit: Size) {
+  claim @notices.size == min(limit, (old self).notices.size)
+  claim every badge, notice in @notices { (old self).notices.get(badge) == notice }
+  claim every badge, notice in (old self).notices {
+    @notices.has(badge) or every _, kept in @notices { notice.serial <= kept.serial }
+  }
+
+  if @notices.size <= limit { return }
+  spec before = @notices
+  oldest_first = @notices.entry_list().sorted_by(entry => entry.value.serial)
+  proof permutation_distinct(oldest_first, before.entry_list(), entry => entry.key)
+  prove oldest_first.all_distinct(entry => entry.key)
+  prove every entry in oldest_first { before.get(entry.key) == entry.value }
+  prove every badge, notice in before {
+    any entry in oldest_first { entry.key == badge and entry.value == notice }
+  }
+
+  for at in 0..oldest_first.size - limit {
+    invariant @notices.size == oldest_first.size - at
+    invariant every i in 0..oldest_first.size { @notices.has(oldest_first[i].key) == (i >= at) }
+    invariant every badge, notice in @notices { before.get(badge) == notice }
+
+    @notices.swap_remove(oldest_first[at].key)
+  }
+}
+
+// Returns `B=G` pairs in byte order of badge, or `-` if there are none.
+pub fn Table.listing(self) -> Text {
+  if @notices.is_empty() { return "-" }
+  @notices.keys().sorted().map(badge => "{badge}={@generation(badge)}").join(" ")
+}

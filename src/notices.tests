@@ -1,0 +1,36 @@
+// Each row is a badge, a generation and a serial.
+fn table_of(rows: [(Str, Generation, Serial)]) -> Table {
+  var built = Table.new()
+  for (badge, generation, serial) in rows { built.learn(badge, Notice { generation, serial }) }
+  built
+}
+
+test "a merge keeps each badge's highest generation, with its serial" {
+  var merged = table_of([("ann", 3, 4), ("bob", 2, 2), ("cy", 2, 3)])
+  merged.merge(table_of([("ann", 2, 1), ("bob", 3, 5), ("di", 2, 6)]))
+  expect merged == table_of([("ann", 3, 4), ("bob", 3, 5), ("cy", 2, 3), ("di", 2, 6)])
+}
+
+test "a grant is allowed from the table's generation up" {
+  known = table_of([("ann", 3, 2)])
+  expect not known.allows(Grant { badge: "ann", generation: 2 })
+  expect known.allows(Grant { badge: "ann", generation: 3 })
+  expect known.allows(Grant { badge: "ann", generation: 4 })
+  expect known.allows(Grant { badge: "bob", generation: 1 })
+}
+
+test "a trim goes by serial, and not by generation, name or arrival" {
+  var card = table_of([("bob", 2, 9), ("cy", 7, 6), ("ann", 2, 8)])
+  card.trim(3)
+  expect card.listing() == "ann=2 bob=2 cy=7"
+  card.trim(2)
+  expect card.listing() == "ann=2 bob=2"
+  card.trim(1)
+  expect card.listing() == "bob=2"
+}
+
+test "a listing is in byte order of badge" {
+  expect Table.new().listing() == "-"
+  expect table_of([("a0", 2, 1), ("a", 2, 2), ("a-", 2, 3), ("9", 2, 4), ("10", 2, 5)]).listing()
+    == "10=2 9=2 a=2 a-=2 a0=2"
+}
