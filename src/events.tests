@@ -1,0 +1,77 @@
+test "each event is read" {
+  expect parse("lock d") == :lock("d")
+  expect parse("issue a ann") == :issue("a", "ann")
+  expect parse("copy a old") == :copy_card("a", "old")
+  expect parse("revoke ann 12") == :revoke("ann", 12)
+  expect parse("sync a") == :sync("a")
+  expect parse("load d") == :load("d")
+  expect parse("tap a d") == :tap("a", "d", :complete)
+  expect parse("tap a d lost") == :tap("a", "d", :lost)
+  expect parse("tap a d crash") == :tap("a", "d", :crash)
+  expect parse("crash d") == :crash("d")
+  expect parse("restart d") == :restart("d")
+  expect parse("show office") == :show("office")
+}
+
+test "only spaces separate words" {
+  expect parse(each("", "   ")) is none
+  expect parse("  tap   a  d ") == :tap("a", "d", :complete)
+  expect parse(each("\t", "\r", "lock\td", "lock d\r", "\u{feff}lock d")) fails :malformed
+}
+
+test "a bad event word, word count or tap ending is malformed" {
+  expect parse(each("open d", "Lock d", "tap a d late", "tap a d complete")) fails :malformed
+  expect parse(
+    each("lock", "sync", "load", "crash", "restart", "show") + each("", " a b")
+  ) fails :malformed
+  expect parse(each("issue", "copy", "revoke", "tap") + each("", " a", " a 1 1")) fails :malformed
+  expect parse("tap a d lost crash") fails :malformed
+}
+
+test "a name has 1 to 32 letters, digits and hyphens, wherever it stands" {
+  (before, after) = each(
+    ("lock ", ""),
+    ("sync ", ""),
+    ("load ", ""),
+    ("crash ", ""),
+    ("restart ", ""),
+    ("show ", ""),
+    ("issue ", " b"),
+    ("issue a ", ""),
+    ("copy ", " b"),
+    ("copy a ", ""),
+    ("revoke ", " 1"),
+    ("tap ", " d"),
+    ("tap ", " d lost"),
+    ("tap ", " d crash"),
+    ("tap a ", ""),
+    ("tap a ", " lost"),
+    ("tap a ", " crash"),
+  )
+  for good in ["-", "007", "az-09", "x".repeat(32)] {
+    expect parse("{before}{good}{after}") is not none
+  }
+
+  for bad in ["A", "a_b", "é", "a\0", "x".repeat(33)] {
+    expect parse("{before}{bad}{after}") fails :malformed
+  }
+}
+
+test "bytes that aren't UTF-8 are malformed" {
+  expect parse(concat(["lock ", [0xff]])) fails :malformed
+}
+
+test "a number is from 1 to 999999999, with no sign or leading zero" {
+  expect number("1") == 1
+  expect number("999999999") == 999_999_999
+  bad = each("0", "01", "+1", "-1", "1.0", "1_0", "1e3", "x", "1000000000", "18446744073709551617")
+  expect number(bad) is none
+  expect parse("revoke ann {bad}") fails :malformed
+}
+
+test "any bytes are an event, a blank line or malformed" (line: List<u8>) {
+  _ = parse(line) catch problem {
+    expect problem == :malformed
+    return
+  }
+}
