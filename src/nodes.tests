@@ -1,0 +1,66 @@
+fn office_that_revoked(badges: [Str]) -> Office {
+  var office = Office.new()
+  for badge in badges { _ = office.revoke(badge, office.known.generation(badge)) }
+  office
+}
+
+test "only the current generation can be revoked, and only that uses a serial" {
+  var office = Office.new()
+  expect office.revoke("ann", 2) == :future(1)
+  expect office.revoke("ann", 1) == :raised(2)
+  expect office.revoke("ann", 1) == :already(2)
+  expect office.revoke("bob", 1) == :raised(2)
+  expect office.known.notices["bob"] == Notice { generation: 2, serial: 2 }
+  expect office.issue("ann").grant == Grant { badge: "ann", generation: 2 }
+}
+
+test "a card carries the latest notices, and a load brings the rest" {
+  var office = office_that_revoked(["ann", "bob"]), lock = Lock.new()
+  var card = office.issue("cy")
+  card.sync(office, 1)
+  expect card.carried.listing() == "bob=2"
+  expect lock.tap(edit card, :complete, 1) == :open
+  expect lock.known.listing() == "bob=2"
+  expect lock.load(office)
+  expect lock.known.listing() == "ann=2 bob=2"
+}
+
+test "a card that carries its own revocation is denied" {
+  var card = Office.new().issue("ann"), lock = Lock.new()
+  var office = office_that_revoked(["ann"])
+  card.sync(office, 1)
+  expect lock.tap(edit card, :complete, 1) == :deny
+}
+
+test "a tap's ending says which of its steps happen" {
+  (ending, verdict, carried) = each(
+    (TapEnding.complete, Verdict.deny, "ann=2 bob=2"),
+    (TapEnding.lost, Verdict.deny, "bob=2"),
+    (TapEnding.crash, Verdict.down, "bob=2"),
+  )
+  var card = Office.new().issue("ann"), lock = Lock.new()
+  var office = office_that_revoked(["ann"])
+  expect lock.load(office)
+  _ = office.revoke("bob", 1)
+  card.sync(office, 1)
+
+  expect lock.tap(edit card, ending, 2) == verdict
+  expect lock.known.listing() == "ann=2 bob=2"
+  expect lock.is_down == (ending is :crash)
+  expect card.carried.listing() == carried
+}
+
+test "a lock that's down keeps its table, and neither learns nor teaches" {
+  var office = office_that_revoked(["ann"]), lock = Lock.new()
+  expect lock.load(office)
+  lock.crash()
+  _ = office.revoke("bob", 1)
+  var card = office.issue("cy")
+  card.sync(office, 1)
+
+  expect not lock.load(office)
+  expect lock.tap(edit card, each(TapEnding.all), 2) == :down
+  lock.restart()
+  expect lock.known.listing() == "ann=2"
+  expect card.carried.listing() == "bob=2"
+}
