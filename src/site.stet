@@ -1,0 +1,81 @@
+// A site finds the nodes that an event names, has them act, and words the answer.
+import ./events { BadEvent, Event, Name }
+import ./nodes { Card, Lock, Office }
+import ./notices { Table }
+
+const office_name = "office"
+
+pub type Site {
+  carry: Size,
+  office: Office = Office.new(),
+  locks: Map<Name, Lock> = Map(),
+  cards: Map<Name, Card> = Map(),
+}
+
+// `carry` is the number of notices that a card holds.
+pub fn Site.new(carry: Size) -> Site { Site { carry } }
+
+// Returns the event's answer.
+pub fn Site.apply(edit self, event: Event) -> Text {
+  claim if fails { identical(self, old self) }
+
+  match event {
+    :lock(name) => {
+      @check_free(name)
+      @locks[name] = Lock.new()
+      "ok"
+    }
+    :issue(name, badge) => {
+      @check_free(name)
+      @cards[name] = @office.issue(badge)
+      "grant {badge} {@cards[name].grant.generation}"
+    }
+    :copy_card(original, duplicate) => {
+      card = @cards.get(original) else fail BadEvent.unknown
+      @check_free(duplicate)
+      @cards[duplicate] = card
+      "ok"
+    }
+    :revoke(badge, generation) => match @office.revoke(badge, generation) {
+      :raised(current) => "raised {current}"
+      :already(current) => "already {current}"
+      :future(current) => "future {current}"
+    }
+    :sync(name) => {
+      edit card = @cards.get(name) else fail BadEvent.unknown
+      card.sync(@office, @carry)
+      "ok"
+    }
+    :load(name) => {
+      edit lock = @locks.get(name) else fail BadEvent.unknown
+      if lock.load(@office) { "ok" } else { "down" }
+    }
+    :tap(card_name, lock_name, ending) => {
+      edit card = @cards.get(card_name) else fail BadEvent.unknown
+      edit lock = @locks.get(lock_name) else fail BadEvent.unknown
+      lock.tap(edit card, ending, @carry).name
+    }
+    :crash(name) => {
+      edit lock = @locks.get(name) else fail BadEvent.unknown
+      lock.crash()
+      "ok"
+    }
+    :restart(name) => {
+      edit lock = @locks.get(name) else fail BadEvent.unknown
+      lock.restart()
+      "ok"
+    }
+    :show(name) => @table_of(name).listing()
+  }
+}
+
+fn Site.check_free(self, name: Name) {
+  if name == office_name or @locks.has(name) or @cards.has(name) { fail BadEvent.exists }
+}
+
+fn Site.table_of(self, name: Name) -> read Table {
+  if name == office_name { return @office.known }
+  if @locks.get(name) is some(lock) { return lock.known }
+  card = @cards.get(name) else fail BadEvent.unknown
+  card.carried
+}
