@@ -1,0 +1,216 @@
+// Runs generated events on a small site, to check P4 and P5 and to compare it with a plain model.
+import random
+import ./events { TapEnding }
+import ./notices { Grant }
+
+// There are few of each, so that steps often meet.
+type CardId = Int where 0 <= it <= 2
+type LockId = Int where 0 <= it <= 1
+type BadgeId = Int where 0 <= it <= 4
+type Carry = Int where 1 <= it <= 5
+type Miss = Int where -1 <= it <= 1
+
+// A card's id stands for the card that was last issued or copied under it, so every step is valid.
+type Step =
+  | issue(CardId, BadgeId)
+  | copy_card(CardId, CardId)
+  | revoke(BadgeId)
+  | revoke_near(BadgeId, Miss)
+  | sync(CardId)
+  | load(LockId)
+  | tap(CardId, LockId, TapEnding)
+  | crash(LockId)
+  | restart(LockId)
+
+// The model is written from SPEC.md, and calls none of the program's code. Its table is a list.
+data Row { badge: Int, generation: Int, serial: Int }
+data ModelCard { name: Text, badge: Int, generation: Int, rows: List<Row> = [] }
+data ModelLock { rows: List<Row> = [], is_down: Bool = false }
+
+data Model {
+  carry: Carry,
+  office: List<Row> = [],
+  serial: Int = 0,
+  cards_made: Int = 0,
+  cards: List<ModelCard>,
+  locks: List<ModelLock> = [ModelLock {}, ModelLock {}],
+}
+
+fn generation_in(rows: [Row], badge: Int) -> Int {
+  rows.first_where(row => row.badge == badge)?.generation else 1
+}
+
+fn merged(a: [Row], b: [Row]) -> List<Row> {
+  a.filter(row => row.generation >= generation_in(b, row.badge))
+    + b.filter(row => row.generation > generation_in(a, row.badge))
+}
+
+fn trimmed(rows: [Row], carry: Int) -> List<Row> {
+  rows.filter(row => rows.count(other => other.serial > row.serial) < carry)
+}
+
+fn shown(rows: [Row]) -> Text {
+  if rows.is_empty() { return "-" }
+  rows.map(row => "b{row.badge}={row.generation}").sorted().join(" ")
+}
+
+// Takes a step, and returns its line of input and the answer that's due.
+fn Model.take_step(edit self, step: Step) -> (Text, Text) {
+  match step {
+    :issue(card, badge) => {
+      generation = generation_in(@office, badge)
+      @cards[card] = ModelCard { name: @new_card_name(), badge, generation }
+      ("issue {@cards[card].name} b{badge}", "grant b{badge} {generation}")
+    }
+    :copy_card(from, to) => {
+      original = @cards[from]
+      @cards[to] = ModelCard { ..original, name: @new_card_name() }
+      ("copy {original.name} {@cards[to].name}", "ok")
+    }
+    :revoke(badge) => @revoke(badge, generation_in(@office, badge))
+    :revoke_near(badge, miss) => @revoke(badge, max(generation_in(@office, badge) + miss, 1))
+    :sync(card) => {
+      @cards[card].rows = trimmed(merged(@cards[card].rows, @office), @carry)
+      ("sync {@cards[card].name}", "ok")
+    }
+    :load(lock) => {
+      if @locks[lock].is_down { return ("load d{lock}", "down") }
+      @locks[lock].rows = merged(@locks[lock].rows, @office)
+      ("load d{lock}", "ok")
+    }
+    :tap(card, lock, ending) => {
+      last_word = if ending is :complete { "" } else { ending.name }
+      answer = @tap(card, lock, ending)
+      ("tap {@cards[card].name} d{lock} {last_word}", answer)
+    }
+    :crash(lock) => {
+      @locks[lock].is_down = true
+      ("crash d{lock}", "ok")
+    }
+    :restart(lock) => {
+      @locks[lock].is_down = false
+      ("restart d{lock}", "ok")
+    }
+  }
+}
+
+fn Model.new_card_name(edit self) -> Text {
+  @cards_made += 1
+  "new{@cards_made}"
+}
+
+fn Model.revoke(edit self, badge: Int, asked: Int) -> (Text, Text) {
+  line = "revoke b{badge} {asked}"
+  current = generation_in(@office, badge)
+  if asked < current { return (line, "already {current}") }
+  if asked > current { return (line, "future {current}") }
+  @serial += 1
+  @office.retain(row => row.badge != badge)
+  @office.push(Row { badge, generation: current + 1, serial: @serial })
+  (line, "raised {current + 1}")
+}
+
+fn Model.tap(edit self, card_id: CardId, lock_id: LockId, ending: TapEnding) -> Text {
+  edit card = @cards[card_id]
+  edit lock = @locks[lock_id]
+  if lock.is_down { return "down" }
+  lock.rows = merged(lock.rows, card.rows)
+  if ending is :crash {
+    lock.is_down = true
+    return "down"
+  }
+
+  if ending is not :lost { card.rows = trimmed(merged(card.rows, lock.rows), @carry) }
+  if card.generation >= generation_in(lock.rows, card.badge) { "open" } else { "deny" }
+}
+
+fn Site.answer(edit self, line: Str) -> Text {
+  @apply(events.parse(line) else panic("a test's line has words"))
+}
+
+// Returns a site and its model, each with two locks and three cards.
+fn start(carry: Carry) -> (Site, Model) {
+  var site = Site.new(carry)
+  for line in ["lock d0", "lock d1", "issue c0 b0", "issue c1 b1", "issue c2 b2"] {
+    _ = site.answer(line)
+  }
+
+  cards = List.filled_by(3, id => ModelCard { name: "c{id}", badge: id, generation: 1 })
+  (site, Model { carry, cards })
+}
+
+fn expect_same_as_model(carry: Carry, steps: [Step]) {
+  var (site, model) = start(carry)
+  for step in steps {
+    (line, answer) = model.take_step(step)
+    expect site.answer(line) == answer
+    expect site.answer("show office") == shown(model.office)
+    for id, lock in model.locks { expect site.answer("show d{id}") == shown(lock.rows) }
+    for card in model.cards { expect site.answer("show {card.name}") == shown(card.rows) }
+  }
+}
+
+test "every answer and table is the model's" (carry: Carry, steps: List<Step>) {
+  expect_same_as_model(carry, steps)
+}
+
+// Generated lists are short, and seldom have a card drop a notice that it meets again.
+test "a long run agrees with the model" {
+  carry = each(1..=4)
+  var rng = random.new(u64(carry))
+  steps = List.filled_by(3000, _ => random_step(edit rng))
+  expect_same_as_model(carry, steps)
+}
+
+fn random_step(edit rng: random.Rng) -> Step {
+  card = rng.below(3)
+  lock = rng.below(2)
+  match rng.below(20) {
+    0 => :issue(card, rng.below(5))
+    1 => :copy_card(card, rng.below(3))
+    2 => :load(lock)
+    3 => :crash(lock)
+    4..=6 => :restart(lock)
+    7..=10 => :revoke(rng.below(5))
+    11..=12 => :sync(card)
+    13..=15 => :tap(card, lock, TapEnding.all[rng.below(3)])
+    else => :tap(card, lock, :complete)
+  }
+}
+
+// In the next two tests, the model only writes the lines.
+test "P4: a lock's generations never fall, or pass the office's" (carry: Carry, steps: List<Step>) {
+  var (site, model) = start(carry)
+  for step in steps {
+    before = site.locks
+    _ = site.answer(model.take_step(step).0)
+    for name, lock in site.locks {
+      for id in 0..=4 {
+        badge = "b{id}"
+        expect lock.known.generation(badge) >= before[name].known.generation(badge)
+        expect lock.known.generation(badge) <= site.office.known.generation(badge)
+      }
+    }
+  }
+}
+
+test "P5: a lock never opens for a grant that it has denied" (carry: Carry, steps: List<Step>) {
+  var (site, model) = start(carry)
+  var denied = Set<(Int, Grant)>()
+  for step in steps {
+    answer = site.answer(model.take_step(step).0)
+    if step is :tap(card, lock, _) and answer == "deny" {
+      denied.add((lock, site.cards[model.cards[card].name].grant))
+    }
+
+    // Replay every card that was ever made for a denied grant, on a copy of the site.
+    for name, card in site.cards {
+      for lock in 0..=1 {
+        if not denied.has((lock, card.grant)) { continue }
+        var replay = copy site
+        _ = replay.answer("restart d{lock}")
+        expect replay.answer("tap {name} d{lock}") == "deny"
+      }
+    }
+  }
+}
