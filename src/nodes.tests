@@ -1,6 +1,6 @@
 fn office_that_revoked(badges: [Str]) -> Office {
   var office = Office.new()
-  for badge in badges { _ = office.revoke(badge, office.known.generation(badge)) }
+  for badge in badges { _ = office.revoke(badge, office.known.all.generation(badge)) }
   office
 }
 
@@ -10,25 +10,25 @@ test "only the current generation can be revoked, and only that uses a serial" {
   expect office.revoke("ann", 1) == :raised(2)
   expect office.revoke("ann", 1) == :already(2)
   expect office.revoke("bob", 1) == :raised(2)
-  expect office.known.notices["bob"] == Notice { generation: 2, serial: 2 }
+  expect office.known.all.notices["bob"] == Notice { generation: 2, serial: 2 }
   expect office.issue("ann").grant == Grant { badge: "ann", generation: 2 }
 }
 
 test "a card carries the latest notices, and a load brings the rest" {
   var office = office_that_revoked(["ann", "bob"]), lock = Lock.new()
   var card = office.issue("cy")
-  card.sync(office, 1)
+  card.sync(edit office, 1)
   expect card.carried.listing() == "bob=2"
   expect lock.tap(edit card, :complete, 1) == :open
-  expect lock.known.listing() == "bob=2"
+  expect lock.known.all.listing() == "bob=2"
   expect lock.load(office)
-  expect lock.known.listing() == "ann=2 bob=2"
+  expect lock.known.all.listing() == "ann=2 bob=2"
 }
 
 test "a card that carries its own revocation is denied" {
   var card = Office.new().issue("ann"), lock = Lock.new()
   var office = office_that_revoked(["ann"])
-  card.sync(office, 1)
+  card.sync(edit office, 1)
   expect lock.tap(edit card, :complete, 1) == :deny
 }
 
@@ -42,10 +42,10 @@ test "a tap's ending says which of its steps happen" {
   var office = office_that_revoked(["ann"])
   expect lock.load(office)
   _ = office.revoke("bob", 1)
-  card.sync(office, 1)
+  card.sync(edit office, 1)
 
   expect lock.tap(edit card, ending, 2) == verdict
-  expect lock.known.listing() == "ann=2 bob=2"
+  expect lock.known.all.listing() == "ann=2 bob=2"
   expect lock.is_down == (ending is :crash)
   expect card.carried.listing() == carried
 }
@@ -56,11 +56,11 @@ test "a lock that's down keeps its table, and neither learns nor teaches" {
   lock.crash()
   _ = office.revoke("bob", 1)
   var card = office.issue("cy")
-  card.sync(office, 1)
+  card.sync(edit office, 1)
 
   expect not lock.load(office)
   expect lock.tap(edit card, each(TapEnding.all), 2) == :down
   lock.restart()
-  expect lock.known.listing() == "ann=2"
+  expect lock.known.all.listing() == "ann=2"
   expect card.carried.listing() == "bob=2"
 }

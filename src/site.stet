@@ -43,7 +43,7 @@ pub fn Site.apply(edit self, event: Event) -> Text {
     }
     :sync(name) => {
       edit card = @cards.get(name) else fail BadEvent.unknown
-      card.sync(@office, @carry)
+      card.sync(edit @office, @carry)
       "ok"
     }
     :load(name) => {
@@ -74,8 +74,8 @@ fn Site.check_free(self, name: Name) {
 }
 
 fn Site.table_of(self, name: Name) -> read Table {
-  if name == office_name { return @office.known }
-  if @locks.get(name) is some(lock) { return lock.known }
+  if name == office_name { return @office.known.all }
+  if @locks.get(name) is some(lock) { return lock.known.all }
   card = @cards.get(name) else fail BadEvent.unknown
   card.carried
 }

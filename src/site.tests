@@ -187,8 +187,8 @@ test "P4: a lock's generations never fall, or pass the office's" (carry: Carry, 
     for name, lock in site.locks {
       for id in 0..=4 {
         badge = "b{id}"
-        expect lock.known.generation(badge) >= before[name].known.generation(badge)
-        expect lock.known.generation(badge) <= site.office.known.generation(badge)
+        expect lock.known.all.generation(badge) >= before[name].known.all.generation(badge)
+        expect lock.known.all.generation(badge) <= site.office.known.all.generation(badge)
       }
     }
   }
