@@ -64,3 +64,16 @@ test "a lock that's down keeps its table, and neither learns nor teaches" {
   expect lock.known.all.listing() == "ann=2"
   expect card.carried.listing() == "bob=2"
 }
+
+test "each load brings all that has changed since the last, even after one that found it down" {
+  var office = office_that_revoked(["ann", "bob", "cy", "di"]), lock = Lock.new()
+  expect lock.load(office)
+  _ = office.revoke("ann", 2)
+  lock.crash()
+  expect not lock.load(office)
+  lock.restart()
+  _ = office.revoke("ed", 1)
+  _ = office.revoke("ed", 2)
+  expect lock.load(office)
+  expect lock.known.all.listing() == "ann=3 bob=2 cy=2 di=2 ed=3"
+}

@@ -1,0 +1,38 @@
+#!/usr/bin/env python3
+# Runs each kind of event 100,000 times on a site with as many badges. It takes a few seconds, and
+# would pass its time limit if a tap, a sync or a load read a whole table.
+import os
+import subprocess
+
+COUNT = 100_000
+steps = [("lock loaded", "ok"), ("lock tapped", "ok"), ("issue guard guard", "grant guard 1")]
+for i in range(COUNT):
+    steps += [
+        (f"issue c{i} b{i}", f"grant b{i} 1"),
+        (f"copy c{i} old{i}", "ok"),
+        (f"tap c{i} tapped lost", "open"),
+        (f"revoke b{i} 1", "raised 2"),
+        ("crash loaded", "ok"),
+        ("restart loaded", "ok"),
+        ("load loaded", "ok"),
+        ("sync guard", "ok"),
+        ("tap guard tapped", "open"),
+        (f"tap old{i} tapped lost", "deny"),
+    ]
+
+
+def listing(ids):
+    return " ".join(f"{badge}=2" for badge in sorted(f"b{i}" for i in ids))
+
+
+steps += [(f"show {node}", listing(range(COUNT))) for node in ("office", "loaded", "tapped")]
+steps += [("show" + " " * 10_000_000 + "guard", listing(range(COUNT - 64, COUNT)))]
+
+events = "".join(f"{event}\n" for event, _ in steps)
+run = subprocess.run(
+    [os.environ["PROGRAM"]], input=events, capture_output=True, text=True, timeout=60, check=True
+)
+answers = run.stdout.splitlines()
+assert len(answers) == len(steps)
+for (event, expected), answer in zip(steps, answers):
+    assert answer == expected, f"{event[:80]}: expected {expected[:80]}, but got {answer[:80]}"
