@@ -23,6 +23,8 @@ pub fn Archive.merge(edit self, source: Table) {
 // Merges this table into a card's, which then keeps its `carry` notices of highest serial (R4).
 // `carry` has to be the same in every call.
 pub fn Archive.write_to(edit self, edit carried: Table, carry: Size) {
+  claim carried.notices.size <= carry
+
   @recent.trim(carry)
   carried.merge(@recent)
   carried.trim(carry)

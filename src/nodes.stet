@@ -15,6 +15,12 @@ pub type Lock {
   pub readonly is_down: Bool = false,
   loaded_serial: Size = 0,  // The office's last serial, when this lock was last loaded.
 }
+  // A lock never forgets a revocation.
+  claim every method {
+    every badge: Badge {
+      @known.all.generation(badge) >= (old self).known.all.generation(badge)
+    }
+  }
 
 // Each case holds the office's generation for the badge, after the request.
 pub type Revocation = raised(Generation) | already(Generation) | future(Generation)
@@ -59,6 +65,9 @@ pub fn Lock.restart(edit self) { @is_down = false }
 
 // Returns false if the lock is down (R7).
 pub fn Lock.load(edit self, office: Office) -> Bool {
+  claim result == not old @is_down
+  claim if old @is_down { identical(self, old self) }
+
   if @is_down { return false }
 
   // A lock forgets nothing, so it still has all that its last load gave it.
@@ -69,6 +78,17 @@ pub fn Lock.load(edit self, office: Office) -> Bool {
 
 // R5 to R7
 pub fn Lock.tap(edit self, edit card: Card, ending: TapEnding, carry: Size) -> Verdict {
+  claim (result is :down) == (old @is_down or ending is :crash)
+  claim if result is not :down {
+    (result is :open)
+      == ((old self).known.all.allows(card.grant) and (old card).carried.allows(card.grant))
+  }
+
+  claim if result is :deny { not @known.all.allows(card.grant) }
+  claim if old @is_down { identical(self, old self) }
+  claim if result is :down or ending is :lost { identical(card, old card) }
+  claim card.grant == old card.grant
+
   if @is_down { return :down }
   @known.merge(card.carried)
   if ending is :crash {
