@@ -7,6 +7,19 @@ pub type Office {
   pub readonly known: Archive,
   revoked: List<Badge> = [],  // The badge of each notice so far, in order of serial.
 }
+  // The office's table holds the last notice that it signed for each badge, and nothing else.
+  claim every badge: Badge { @known.all.generation(badge) == 1 + @revoked.count_of(badge) }
+  claim every badge, notice in @known.all.notices { is_signed(@revoked, badge, notice) }
+  claim every at, badge in @revoked {
+    @known.all.notices.has(badge) and @known.all.notices[badge].serial > at
+  }
+
+// Whether an office that revoked these badges, in this order, signed the notice along the way.
+spec fn is_signed(revoked: [Badge], badge: Badge, notice: Notice) -> Bool {
+  notice.serial <= revoked.size
+    and revoked[notice.serial - 1] == badge
+    and notice.generation == 1 + revoked[..notice.serial].count_of(badge)
+}
 
 pub type Card { pub readonly grant: Grant, pub readonly carried: Table }
 
@@ -26,14 +39,50 @@ pub type Lock {
 pub type Revocation = raised(Generation) | already(Generation) | future(Generation)
 pub type Verdict = open | deny | down
 
-pub fn Office.new() -> Office { Office { known: Archive.new() } }
+pub fn Office.new() -> Office {
+  claim result.known.all.notices.is_empty() and result.revoked.is_empty()
+
+  Office { known: Archive.new() }
+}
 
 pub fn Office.issue(self, badge: Badge) -> Card {
+  claim result.grant.badge == badge and result.grant.generation == @known.all.generation(badge)
+  claim result.carried.notices.is_empty()
+
   Card { grant: Grant { badge, generation: @known.all.generation(badge) }, carried: Table.new() }
 }
 
 // R3
 pub fn Office.revoke(edit self, badge: Badge, generation: Generation) -> Revocation {
+  spec before = old @known.all
+  claim match result {
+    :raised(now) => generation == before.generation(badge) and now == generation + 1
+    :already(now) => now == before.generation(badge) and generation < now
+    :future(now) => now == before.generation(badge) and generation > now
+  }
+
+  claim if result is :raised(now) {
+    @revoked == old @revoked + [badge]
+      and @known.all.notices.get(badge) is some(notice)
+      and notice.generation == now
+      and notice.serial == (old @revoked).size + 1
+  } else {
+    identical(self, old self)
+  }
+
+  // Once it's raised, no card that was issued for the badge gets in, and nobody else is shut out.
+  claim every grant: Grant {
+    if result is :raised(_) and grant.badge == badge and grant.generation <= generation {
+      not @known.all.allows(grant)
+    } else {
+      @known.all.allows(grant) == before.allows(grant)
+    }
+  }
+
+  claim every other: Badge {
+    other == badge or @known.all.notices.get(other) == before.notices.get(other)
+  }
+
   current = @known.all.generation(badge)
   if generation < current { return :already(current) }
   if generation > current { return :future(current) }
