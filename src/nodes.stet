@@ -108,13 +108,28 @@ pub fn Card.sync(edit self, edit office: Office, carry: Size) {
   office.known.write_to(edit @carried, carry)
 }
 
-pub fn Lock.new() -> Lock { Lock { known: Archive.new() } }
-pub fn Lock.crash(edit self) { @is_down = true }
-pub fn Lock.restart(edit self) { @is_down = false }
+pub fn Lock.new() -> Lock {
+  claim result.known.all.notices.is_empty() and not result.is_down
+
+  Lock { known: Archive.new() }
+}
+
+pub fn Lock.crash(edit self) {
+  claim identical(self, Lock { ..old self, is_down: true })
+
+  @is_down = true
+}
+
+pub fn Lock.restart(edit self) {
+  claim identical(self, Lock { ..old self, is_down: false })
+
+  @is_down = false
+}
 
 // Returns false if the lock is down (R7).
 pub fn Lock.load(edit self, office: Office) -> Bool {
   claim result == not old @is_down
+  claim @is_down == old @is_down
   claim if old @is_down { identical(self, old self) }
 
   if @is_down { return false }
@@ -133,6 +148,12 @@ pub fn Lock.tap(edit self, edit card: Card, ending: TapEnding, carry: Size) -> V
       == ((old self).known.all.allows(card.grant) and (old card).carried.allows(card.grant))
   }
 
+  // However the tap ends, a running lock learns all that the card carried, and nothing else.
+  claim if not old @is_down {
+    @known.all.is_merge_of((old self).known.all, (old card).carried)
+  }
+
+  claim @is_down == (result is :down)
   claim if result is :deny { not @known.all.allows(card.grant) }
   claim if old @is_down { identical(self, old self) }
   claim if result is :down or ending is :lost { identical(card, old card) }

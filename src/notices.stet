@@ -37,8 +37,20 @@ pub fn Table.learn(edit self, badge: Badge, notice: Notice) {
   @notices[badge] = notice
 }
 
+// The notice that a merge of two tables keeps for a badge (R2).
+pub spec fn newest(a: Table, b: Table, badge: Badge) -> Notice? {
+  first = a.notices.get(badge) else return b.notices.get(badge)
+  second = b.notices.get(badge) else return first
+  if second.generation > first.generation { second } else { first }
+}
+
+pub spec fn Table.is_merge_of(self, a: Table, b: Table) -> Bool {
+  every badge: Badge { @notices.get(badge) == newest(a, b, badge) }
+}
+
 // Merge (P1).
 pub fn Table.merge(edit self, source: Table) {
+  claim @is_merge_of(old self, source)
   claim every badge: Badge {
     @notices.has(badge) == ((old self).notices.has(badge) or source.notices.has(badge))
   }
