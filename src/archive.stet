@@ -6,9 +6,13 @@
 // has dropped out of the latest N can never be among them again.
 import ./notices { Badge, Notice, Table }
 
-pub type Archive { pub readonly all: Table, recent: Table }
+pub type Archive {
+  pub readonly carry: Size,  // How many notices a card holds.
+  pub readonly all: Table = Table.new(),
+  recent: Table = Table.new(),
+}
 
-pub fn Archive.new() -> Archive { Archive { all: Table.new(), recent: Table.new() } }
+pub fn Archive.new(carry: Size) -> Archive { Archive { carry } }
 
 pub fn Archive.learn(edit self, badge: Badge, notice: Notice) {
   @all.learn(badge, notice)
@@ -21,11 +25,10 @@ pub fn Archive.merge(edit self, source: Table) {
 }
 
 // Merges this table into a card's, which then keeps its `carry` notices of highest serial (R4).
-// `carry` has to be the same in every call.
-pub fn Archive.write_to(edit self, edit carried: Table, carry: Size) {
-  claim carried.notices.size <= carry
+pub fn Archive.write_to(edit self, edit carried: Table) {
+  claim carried.notices.size <= @carry
 
-  @recent.trim(carry)
+  @recent.trim(@carry)
   carried.merge(@recent)
-  carried.trim(carry)
+  carried.trim(@carry)
 }

@@ -39,10 +39,10 @@ pub type Lock {
 pub type Revocation = raised(Generation) | already(Generation) | future(Generation)
 pub type Verdict = open | deny | down
 
-pub fn Office.new() -> Office {
+pub fn Office.new(carry: Size) -> Office {
   claim result.known.all.notices.is_empty() and result.revoked.is_empty()
 
-  Office { known: Archive.new() }
+  Office { known: Archive.new(carry) }
 }
 
 pub fn Office.issue(self, badge: Badge) -> Card {
@@ -104,14 +104,12 @@ fn Office.news_after(self, serial: Size) -> Table {
   news
 }
 
-pub fn Card.sync(edit self, edit office: Office, carry: Size) {
-  office.known.write_to(edit @carried, carry)
-}
+pub fn Card.sync(edit self, edit office: Office) { office.known.write_to(edit @carried) }
 
-pub fn Lock.new() -> Lock {
+pub fn Lock.new(carry: Size) -> Lock {
   claim result.known.all.notices.is_empty() and not result.is_down
 
-  Lock { known: Archive.new() }
+  Lock { known: Archive.new(carry) }
 }
 
 pub fn Lock.crash(edit self) {
@@ -141,7 +139,7 @@ pub fn Lock.load(edit self, office: Office) -> Bool {
 }
 
 // R5 to R7
-pub fn Lock.tap(edit self, edit card: Card, ending: TapEnding, carry: Size) -> Verdict {
+pub fn Lock.tap(edit self, edit card: Card, ending: TapEnding) -> Verdict {
   claim (result is :down) == (old @is_down or ending is :crash)
   claim if result is not :down {
     (result is :open)
@@ -167,6 +165,6 @@ pub fn Lock.tap(edit self, edit card: Card, ending: TapEnding, carry: Size) -> V
   }
 
   verdict: Verdict = if @known.all.allows(card.grant) { :open } else { :deny }
-  if ending is :complete { @known.write_to(edit card.carried, carry) }
+  if ending is :complete { @known.write_to(edit card.carried) }
   verdict
 }

@@ -1,11 +1,12 @@
+// A sync with this office leaves a card with one notice.
 fn office_that_revoked(badges: [Str]) -> Office {
-  var office = Office.new()
+  var office = Office.new(1)
   for badge in badges { _ = office.revoke(badge, office.known.all.generation(badge)) }
   office
 }
 
 test "only the current generation can be revoked, and only that uses a serial" {
-  var office = Office.new()
+  var office = Office.new(1)
   expect office.revoke("ann", 2) == :future(1)
   expect office.revoke("ann", 1) == :raised(2)
   expect office.revoke("ann", 1) == :already(2)
@@ -15,21 +16,21 @@ test "only the current generation can be revoked, and only that uses a serial" {
 }
 
 test "a card carries the latest notices, and a load brings the rest" {
-  var office = office_that_revoked(["ann", "bob"]), lock = Lock.new()
+  var office = office_that_revoked(["ann", "bob"]), lock = Lock.new(1)
   var card = office.issue("cy")
-  card.sync(edit office, 1)
+  card.sync(edit office)
   expect card.carried.listing() == "bob=2"
-  expect lock.tap(edit card, :complete, 1) == :open
+  expect lock.tap(edit card, :complete) == :open
   expect lock.known.all.listing() == "bob=2"
   expect lock.load(office)
   expect lock.known.all.listing() == "ann=2 bob=2"
 }
 
 test "a card that carries its own revocation is denied" {
-  var card = Office.new().issue("ann"), lock = Lock.new()
+  var card = Office.new(1).issue("ann"), lock = Lock.new(1)
   var office = office_that_revoked(["ann"])
-  card.sync(edit office, 1)
-  expect lock.tap(edit card, :complete, 1) == :deny
+  card.sync(edit office)
+  expect lock.tap(edit card, :complete) == :deny
 }
 
 test "a tap's ending says which of its steps happen" {
@@ -38,35 +39,35 @@ test "a tap's ending says which of its steps happen" {
     (TapEnding.lost, Verdict.deny, "bob=2"),
     (TapEnding.crash, Verdict.down, "bob=2"),
   )
-  var card = Office.new().issue("ann"), lock = Lock.new()
+  var card = Office.new(1).issue("ann"), lock = Lock.new(2)
   var office = office_that_revoked(["ann"])
   expect lock.load(office)
   _ = office.revoke("bob", 1)
-  card.sync(edit office, 1)
+  card.sync(edit office)
 
-  expect lock.tap(edit card, ending, 2) == verdict
+  expect lock.tap(edit card, ending) == verdict
   expect lock.known.all.listing() == "ann=2 bob=2"
   expect lock.is_down == (ending is :crash)
   expect card.carried.listing() == carried
 }
 
 test "a lock that's down keeps its table, and neither learns nor teaches" {
-  var office = office_that_revoked(["ann"]), lock = Lock.new()
+  var office = office_that_revoked(["ann"]), lock = Lock.new(2)
   expect lock.load(office)
   lock.crash()
   _ = office.revoke("bob", 1)
   var card = office.issue("cy")
-  card.sync(edit office, 1)
+  card.sync(edit office)
 
   expect not lock.load(office)
-  expect lock.tap(edit card, each(TapEnding.all), 2) == :down
+  expect lock.tap(edit card, each(TapEnding.all)) == :down
   lock.restart()
   expect lock.known.all.listing() == "ann=2"
   expect card.carried.listing() == "bob=2"
 }
 
 test "each load brings all that has changed since the last, even after one that found it down" {
-  var office = office_that_revoked(["ann", "bob", "cy", "di"]), lock = Lock.new()
+  var office = office_that_revoked(["ann", "bob", "cy", "di"]), lock = Lock.new(1)
   expect lock.load(office)
   _ = office.revoke("ann", 2)
   lock.crash()

@@ -7,13 +7,13 @@ const office_name = "office"
 
 pub type Site {
   carry: Size,
-  office: Office = Office.new(),
+  office: Office,
   locks: Map<Name, Lock> = Map(),
   cards: Map<Name, Card> = Map(),
 }
 
 // `carry` is the number of notices that a card holds.
-pub fn Site.new(carry: Size) -> Site { Site { carry } }
+pub fn Site.new(carry: Size) -> Site { Site { carry, office: Office.new(carry) } }
 
 // Returns the event's answer.
 pub fn Site.apply(edit self, event: Event) -> Text {
@@ -22,7 +22,7 @@ pub fn Site.apply(edit self, event: Event) -> Text {
   match event {
     :lock(name) => {
       @check_free(name)
-      @locks[name] = Lock.new()
+      @locks[name] = Lock.new(@carry)
       "ok"
     }
     :issue(name, badge) => {
@@ -43,7 +43,7 @@ pub fn Site.apply(edit self, event: Event) -> Text {
     }
     :sync(name) => {
       edit card = @cards.get(name) else fail BadEvent.unknown
-      card.sync(edit @office, @carry)
+      card.sync(edit @office)
       "ok"
     }
     :load(name) => {
@@ -53,7 +53,7 @@ pub fn Site.apply(edit self, event: Event) -> Text {
     :tap(card_name, lock_name, ending) => {
       edit card = @cards.get(card_name) else fail BadEvent.unknown
       edit lock = @locks.get(lock_name) else fail BadEvent.unknown
-      lock.tap(edit card, ending, @carry).name
+      lock.tap(edit card, ending).name
     }
     :crash(name) => {
       edit lock = @locks.get(name) else fail BadEvent.unknown
