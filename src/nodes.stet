@@ -21,6 +21,39 @@ spec fn is_signed(revoked: [Badge], badge: Badge, notice: Notice) -> Bool {
     and notice.generation == 1 + revoked[..notice.serial].count_of(badge)
 }
 
+pub spec fn Office.has_signed(self, held: Table) -> Bool {
+  every badge, notice in held.notices { is_signed(@revoked, badge, notice) }
+}
+
+// The office gives a badge's higher generation a higher serial.
+proof fn signed_in_order(revoked: [Badge], badge: Badge, first: Notice, second: Notice) {
+  require is_signed(revoked, badge, first), is_signed(revoked, badge, second)
+  require first.serial <= second.serial
+  claim first.is_no_later_than(second)
+
+  between = revoked[first.serial..second.serial]
+  prove revoked[..second.serial] == revoked[..first.serial] + between
+  count_of_concat(revoked[..first.serial], between, badge)
+  if first.serial < second.serial { prove between[between.size - 1] == badge }
+}
+
+pub proof fn signed_tables_agree(office: Office, a: Table, b: Table) {
+  require office.has_signed(a), office.has_signed(b)
+  claim a.agrees_with(b)
+
+  prove every badge, ours in a.notices {
+    if b.notices.get(badge) is some(theirs) {
+      ours.is_no_later_than(theirs) or theirs.is_no_later_than(ours)
+    }
+  } by {
+    if ours.serial <= b.notices[badge].serial {
+      signed_in_order(office.revoked, badge, ours, b.notices[badge])
+    } else {
+      signed_in_order(office.revoked, badge, b.notices[badge], ours)
+    }
+  }
+}
+
 pub type Card { pub readonly grant: Grant, pub readonly carried: Table }
 
 pub type Lock {
@@ -94,6 +127,8 @@ pub fn Office.revoke(edit self, badge: Badge, generation: Generation) -> Revocat
 
 // Returns a part of the office's table that has every notice whose serial is above `serial`.
 fn Office.news_after(self, serial: Size) -> Table {
+  claim every badge, notice in result.notices { @known.all.notices.get(badge) == notice }
+
   badges = @revoked[serial..]
 
   // If a few badges were revoked many times, the whole table is less to read.
@@ -104,7 +139,15 @@ fn Office.news_after(self, serial: Size) -> Table {
   news
 }
 
-pub fn Card.sync(edit self, edit office: Office) { office.known.write_to(edit @carried) }
+pub fn Card.sync(edit self, edit office: Office) {
+  proved require office.has_signed(@carried)
+  claim @carried.is_latest_of((old self).carried, office.known.all, office.known.carry)
+  claim @grant == old @grant
+  claim identical(office.known.all, (old office).known.all)
+
+  proof signed_tables_agree(office, office.known.all, @carried)
+  office.known.write_to(edit @carried)
+}
 
 pub fn Lock.new(carry: Size) -> Lock {
   claim result.known.all.notices.is_empty() and not result.is_down
@@ -126,6 +169,7 @@ pub fn Lock.restart(edit self) {
 
 // Returns false if the lock is down (R7).
 pub fn Lock.load(edit self, office: Office) -> Bool {
+  proved require office.has_signed(@known.all)
   claim result == not old @is_down
   claim @is_down == old @is_down
   claim if old @is_down { identical(self, old self) }
@@ -133,13 +177,16 @@ pub fn Lock.load(edit self, office: Office) -> Bool {
   if @is_down { return false }
 
   // A lock forgets nothing, so it still has all that its last load gave it.
-  @known.merge(office.news_after(@loaded_serial))
+  news = office.news_after(@loaded_serial)
+  proof signed_tables_agree(office, @known.all, news)
+  @known.merge(news)
   @loaded_serial = office.revoked.size
   true
 }
 
 // R5 to R7
 pub fn Lock.tap(edit self, edit card: Card, ending: TapEnding) -> Verdict {
+  proved require @known.all.agrees_with(card.carried)
   claim (result is :down) == (old @is_down or ending is :crash)
   claim if result is not :down {
     (result is :open)
@@ -155,6 +202,10 @@ pub fn Lock.tap(edit self, edit card: Card, ending: TapEnding) -> Verdict {
   claim if result is :deny { not @known.all.allows(card.grant) }
   claim if old @is_down { identical(self, old self) }
   claim if result is :down or ending is :lost { identical(card, old card) }
+  claim if result is not :down and ending is :complete {
+    card.carried.is_latest_of((old card).carried, @known.all, @known.carry)
+  }
+
   claim card.grant == old card.grant
 
   if @is_down { return :down }

@@ -11,6 +11,19 @@ pub data Grant { badge: Badge, generation: Generation }
 
 pub type Table { pub readonly notices: Map<Badge, Notice> = Map() }
 
+pub spec fn Notice.is_no_later_than(self, other: Notice) -> Bool {
+  self == other or (@generation < other.generation and @serial < other.serial)
+}
+
+// Whether generations and serials put each badge's two notices in the same order.
+pub spec fn Table.agrees_with(self, other: Table) -> Bool {
+  every badge, ours in @notices {
+    if other.notices.get(badge) is some(theirs) {
+      ours.is_no_later_than(theirs) or theirs.is_no_later_than(ours)
+    }
+  }
+}
+
 pub fn Table.new() -> Table { Table {} }
 
 // R1
@@ -97,6 +110,23 @@ pub fn Table.trim(edit self, limit: Size) {
 
     @notices.swap_remove(oldest_first[at].key)
   }
+}
+
+// Whether the table is full, with notices that are all at least as late as `serial`.
+pub spec fn Table.crowds_out(self, serial: Serial, limit: Size) -> Bool {
+  @notices.size == limit and every _, kept in @notices { serial <= kept.serial }
+}
+
+// Whether this table has the `limit` notices of highest serial in the merge of two whole tables, or
+// all of them if there are fewer (R4).
+pub spec fn Table.is_latest_of(self, a: Table, b: Table, limit: Size) -> Bool {
+  @notices.size <= limit
+    and (every badge, notice in @notices { newest(a, b, badge) == notice })
+    and every badge: Badge {
+      if newest(a, b, badge) is some(notice) {
+        @notices.has(badge) or @crowds_out(notice.serial, limit)
+      }
+    }
 }
 
 // Returns `B=G` pairs in byte order of badge, or `-` if there are none.

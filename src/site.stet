@@ -11,6 +11,13 @@ pub type Site {
   locks: Map<Name, Lock> = Map(),
   cards: Map<Name, Card> = Map(),
 }
+  // Nobody holds a notice that the office didn't sign.
+  claim every _, lock in @locks { @office.has_signed(lock.known.all) }
+  claim every _, card in @cards { @office.has_signed(card.carried) }
+
+  // Every card is written with the same limit, and keeps to it.
+  claim @office.known.carry == @carry and every _, lock in @locks { lock.known.carry == @carry }
+  claim every _, card in @cards { card.carried.notices.size <= @carry }
 
 // `carry` is the number of notices that a card holds.
 pub fn Site.new(carry: Size) -> Site { Site { carry, office: Office.new(carry) } }
@@ -53,6 +60,7 @@ pub fn Site.apply(edit self, event: Event) -> Text {
     :tap(card_name, lock_name, ending) => {
       edit card = @cards.get(card_name) else fail BadEvent.unknown
       edit lock = @locks.get(lock_name) else fail BadEvent.unknown
+      proof nodes.signed_tables_agree(@office, lock.known.all, card.carried)
       lock.tap(edit card, ending).name
     }
     :crash(name) => {
