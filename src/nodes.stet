@@ -127,7 +127,11 @@ pub fn Office.revoke(edit self, badge: Badge, generation: Generation) -> Revocat
 
 // Returns a part of the office's table that has every notice whose serial is above `serial`.
 fn Office.news_after(self, serial: Size) -> Table {
+  proved require serial <= @revoked.size
   claim every badge, notice in result.notices { @known.all.notices.get(badge) == notice }
+  claim every badge, notice in @known.all.notices {
+    notice.serial <= serial or result.notices.has(badge)
+  }
 
   badges = @revoked[serial..]
 
@@ -167,10 +171,27 @@ pub fn Lock.restart(edit self) {
   @is_down = false
 }
 
+// Whether the lock knows only what this office signed, and still has all that its last load gave
+// it.
+pub spec fn Lock.follows(self, office: Office) -> Bool {
+  office.has_signed(@known.all)
+    and @loaded_serial <= office.revoked.size
+    and every badge, notice in office.known.all.notices {
+      notice.serial > @loaded_serial or @known.all.notices.get(badge) == notice
+    }
+}
+
 // Returns false if the lock is down (R7).
 pub fn Lock.load(edit self, office: Office) -> Bool {
-  proved require office.has_signed(@known.all)
+  proved require @follows(office)
+  claim @follows(office)
   claim result == not old @is_down
+  claim if result {
+    every badge: Badge {
+      @known.all.notices.get(badge) == office.known.all.notices.get(badge)
+    }
+  }
+
   claim @is_down == old @is_down
   claim if old @is_down { identical(self, old self) }
 

@@ -12,7 +12,7 @@ pub type Site {
   cards: Map<Name, Card> = Map(),
 }
   // Nobody holds a notice that the office didn't sign.
-  claim every _, lock in @locks { @office.has_signed(lock.known.all) }
+  claim every _, lock in @locks { lock.follows(@office) }
   claim every _, card in @cards { @office.has_signed(card.carried) }
 
   // Every card is written with the same limit, and keeps to it.
