@@ -1,7 +1,7 @@
 // A site finds the nodes that an event names, has them act, and words the answer.
 import ./events { BadEvent, Event, Name }
 import ./nodes { Card, Lock, Office }
-import ./notices { Table }
+import ./notices { Badge, Table }
 
 const office_name = "office"
 
@@ -18,6 +18,32 @@ pub type Site {
   // Every card is written with the same limit, and keeps to it.
   claim @office.known.carry == @carry and every _, lock in @locks { lock.known.carry == @carry }
   claim every _, card in @cards { card.carried.notices.size <= @carry }
+
+  // P4: a lock's generations never pass the office's,
+  claim every _, lock in @locks {
+    every badge: Badge {
+      lock.known.all.generation(badge) <= @office.known.all.generation(badge)
+    }
+  }
+
+  // and never fall. Unlike the claim on Lock, this also rules out replacing or removing a lock.
+  claim every method {
+    every name, lock in old @locks {
+      @locks.has(name) and every badge: Badge {
+        @locks[name].known.all.generation(badge) >= lock.known.all.generation(badge)
+      }
+    }
+  }
+
+  // R1: a card's grant never changes, and is never ahead of the office, where no revoke could reach
+  // it.
+  claim every method {
+    every name, card in old @cards { @cards.has(name) and @cards[name].grant == card.grant }
+  }
+
+  claim every _, card in @cards {
+    card.grant.generation <= @office.known.all.generation(card.grant.badge)
+  }
 
 // `carry` is the number of notices that a card holds.
 pub fn Site.new(carry: Size) -> Site { Site { carry, office: Office.new(carry) } }
