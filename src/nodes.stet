@@ -85,6 +85,17 @@ pub fn Office.issue(self, badge: Badge) -> Card {
   Card { grant: Grant { badge, generation: @known.all.generation(badge) }, carried: Table.new() }
 }
 
+// Whether this is `before` with one new notice, of the badge's next generation and the next serial.
+pub spec fn Office.has_revoked(self, before: Office, badge: Badge) -> Bool {
+  notice = @known.all.notices.get(badge) else return false
+  @revoked == before.revoked + [badge]
+    and notice.generation == before.known.all.generation(badge) + 1
+    and notice.serial == before.revoked.size + 1
+    and every other: Badge {
+      other == badge or @known.all.notices.get(other) == before.known.all.notices.get(other)
+    }
+}
+
 // R3
 pub fn Office.revoke(edit self, badge: Badge, generation: Generation) -> Revocation {
   spec before = old @known.all
@@ -94,13 +105,10 @@ pub fn Office.revoke(edit self, badge: Badge, generation: Generation) -> Revocat
     :future(now) => now == before.generation(badge) and generation > now
   }
 
-  claim if result is :raised(now) {
-    @revoked == old @revoked + [badge]
-      and @known.all.notices.get(badge) is some(notice)
-      and notice.generation == now
-      and notice.serial == (old @revoked).size + 1
-  } else {
-    identical(self, old self)
+  claim if result is :raised(_) { @has_revoked(old self, badge) } else { identical(self, old self) }
+
+  claim every lock: Lock {
+    if lock.follows(old self) { lock.follows(self) }
   }
 
   // Once it's raised, no card that was issued for the badge gets in, and nobody else is shut out.
@@ -110,10 +118,6 @@ pub fn Office.revoke(edit self, badge: Badge, generation: Generation) -> Revocat
     } else {
       @known.all.allows(grant) == before.allows(grant)
     }
-  }
-
-  claim every other: Badge {
-    other == badge or @known.all.notices.get(other) == before.notices.get(other)
   }
 
   current = @known.all.generation(badge)
@@ -228,6 +232,11 @@ pub fn Lock.tap(edit self, edit card: Card, ending: TapEnding) -> Verdict {
   }
 
   claim card.grant == old card.grant
+  claim every office: Office {
+    if (old self).follows(office) and office.has_signed((old card).carried) {
+      @follows(office) and office.has_signed(card.carried)
+    }
+  }
 
   if @is_down { return :down }
   @known.merge(card.carried)

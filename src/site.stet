@@ -1,7 +1,9 @@
 // A site finds the nodes that an event names, has them act, and words the answer.
-import ./events { BadEvent, Event, Name }
+part outcomes
+
+import ./events { BadEvent, Event, Name, TapEnding }
 import ./nodes { Card, Lock, Office }
-import ./notices { Badge, Table }
+import ./notices { Badge, Grant, Table }
 
 const office_name = "office"
 
@@ -11,6 +13,10 @@ pub type Site {
   locks: Map<Name, Lock> = Map(),
   cards: Map<Name, Card> = Map(),
 }
+  // Locks, cards and the office share one namespace.
+  claim not @locks.has(office_name) and not @cards.has(office_name)
+  claim every name, _ in @locks { not @cards.has(name) }
+
   // Nobody holds a notice that the office didn't sign.
   claim every _, lock in @locks { lock.follows(@office) }
   claim every _, card in @cards { @office.has_signed(card.carried) }
@@ -46,11 +52,38 @@ pub type Site {
   }
 
 // `carry` is the number of notices that a card holds.
-pub fn Site.new(carry: Size) -> Site { Site { carry, office: Office.new(carry) } }
+pub fn Site.new(carry: Size) -> Site {
+  claim result.carry == carry and result.office.known.all.notices.is_empty()
+  claim result.locks.is_empty() and result.cards.is_empty()
+
+  Site { carry, office: Office.new(carry) }
+}
 
 // Returns the event's answer.
 pub fn Site.apply(edit self, event: Event) -> Text {
-  claim if fails { identical(self, old self) }
+  spec before = old self
+  claim if before.lacks_node(event) {
+    fails BadEvent.unknown
+  } else if new_name(event) is some(name) and before.has_name(name) {
+    fails BadEvent.exists
+  } else {
+    succeeds
+  }
+
+  claim if fails { identical(self, before) }
+  claim if succeeds { @is_outcome(before, event, result) }
+
+  // An event leaves alone every node that it isn't about.
+  claim every name: Name {
+    changed_lock(event) == name or identical(@locks.get(name), before.locks.get(name))
+  }
+
+  claim every name: Name {
+    changed_card(event) == name or identical(@cards.get(name), before.cards.get(name))
+  }
+
+  claim event is :revoke(_, _) or identical(@office.known.all, before.office.known.all)
+  claim @carry == before.carry
 
   match event {
     :lock(name) => {
