@@ -54,6 +54,16 @@ pub proof fn signed_tables_agree(office: Office, a: Table, b: Table) {
   }
 }
 
+// So a card's N notices of highest serial never depend on how a tie is broken.
+pub proof fn serials_are_distinct(office: Office, a: Table, b: Table) {
+  require office.has_signed(a), office.has_signed(b)
+  claim every badge, ours in a.notices {
+    every other, theirs in b.notices {
+      ours.serial != theirs.serial or (badge == other and ours == theirs)
+    }
+  }
+}
+
 pub type Card { pub readonly grant: Grant, pub readonly carried: Table }
 
 pub type Lock {
@@ -111,7 +121,7 @@ pub fn Office.revoke(edit self, badge: Badge, generation: Generation) -> Revocat
     if lock.follows(old self) { lock.follows(self) }
   }
 
-  // Once it's raised, no card that was issued for the badge gets in, and nobody else is shut out.
+  // A raise refuses all of the badge's grants so far, and nobody else's.
   claim every grant: Grant {
     if result is :raised(_) and grant.badge == badge and grant.generation <= generation {
       not @known.all.allows(grant)

@@ -1,5 +1,5 @@
 // A site finds the nodes that an event names, has them act, and words the answer.
-part outcomes
+part outcomes, promises
 
 import ./events { BadEvent, Event, Name, TapEnding }
 import ./nodes { Card, Lock, Office }

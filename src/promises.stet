@@ -1,0 +1,61 @@
+// Promises about runs of several events. Each function plays such a run, and claims that the
+// promise was kept. They're here to be proved, and the program doesn't call them.
+part of site
+
+pub data Visit { card: Name, ending: TapEnding }
+
+fn Site.visit(edit self, visit: Visit, lock: Name) -> Text {
+  @apply(:tap(visit.card, lock, visit.ending))
+}
+
+// P5: once a lock denies a grant, it never opens for any card with that grant, whatever happens in
+// between.
+pub fn denial_is_final(
+  take site: Site,
+  lock: Name,
+  first: Visit,
+  between: [Event],
+  second: Visit,
+) -> Bool {
+  claim if succeeds { result }
+
+  if site.visit(first, lock) != "deny" { return true }
+  denied = site.cards[first.card].grant
+  for event in between {
+    invariant site.locks.has(lock) and not site.locks[lock].known.all.allows(denied)
+
+    _ = site.apply(event)
+  }
+
+  site.visit(second, lock) != "open" or site.cards[second.card].grant != denied
+}
+
+// Once a card's badge has been revoked and a lock has been loaded, that card never opens it.
+pub fn revoke_and_load_shut_out(
+  take site: Site,
+  lock: Name,
+  revoked: Grant,
+  between: [Event],
+  visit: Visit,
+) -> Bool {
+  claim if succeeds { result }
+
+  if revoked.generation > site.office.known.all.generation(revoked.badge) { return true }
+  _ = site.apply(:revoke(revoked.badge, revoked.generation))
+  if site.apply(:load(lock)) != "ok" { return true }
+  for event in between {
+    invariant site.locks.has(lock) and not site.locks[lock].known.all.allows(revoked)
+
+    _ = site.apply(event)
+  }
+
+  site.visit(visit, lock) != "open" or site.cards[visit.card].grant != revoked
+}
+
+// No replay or crash shuts out a card whose grant the office hasn't revoked.
+pub fn only_revoked_cards_are_denied(take site: Site, lock: Name, visit: Visit) -> Bool {
+  claim if succeeds { result }
+
+  site.visit(visit, lock) != "deny"
+    or not site.office.known.all.allows(site.cards[visit.card].grant)
+}
