@@ -59,6 +59,7 @@ pub fn Archive.write_to(edit self, edit carried: Table) {
     trim_still_crowds_out(untrimmed, @recent, @last_trim, serial, @carry)
   }
 
+  // A stale notice is earlier than one that's crowded out, so the trim has dropped it.
   prove every badge, notice in @recent.notices { @all.notices.get(badge) == notice }
   @last_trim = proof_only(@recent)
 
@@ -72,6 +73,7 @@ pub fn Archive.write_to(edit self, edit carried: Table) {
     trim_still_crowds_out(merged, carried, @recent, serial, @carry)
   }
 
+  // Whatever the whole table would have added, the trim would have dropped.
   prove every badge: Badge {
     if newest(offered, @all, badge) is some(notice) {
       merged.notices.get(badge) == notice or carried.crowds_out(notice.serial, @carry)

@@ -30,11 +30,6 @@ proof fn signed_in_order(revoked: [Badge], badge: Badge, first: Notice, second: 
   require is_signed(revoked, badge, first), is_signed(revoked, badge, second)
   require first.serial <= second.serial
   claim first.is_no_later_than(second)
-
-  between = revoked[first.serial..second.serial]
-  prove revoked[..second.serial] == revoked[..first.serial] + between
-  count_of_concat(revoked[..first.serial], between, badge)
-  if first.serial < second.serial { prove between[between.size - 1] == badge }
 }
 
 pub proof fn signed_tables_agree(office: Office, a: Table, b: Table) {
@@ -46,6 +41,7 @@ pub proof fn signed_tables_agree(office: Office, a: Table, b: Table) {
       ours.is_no_later_than(theirs) or theirs.is_no_later_than(ours)
     }
   } by {
+    // Either table may hold the earlier notice.
     if ours.serial <= b.notices[badge].serial {
       signed_in_order(office.revoked, badge, ours, b.notices[badge])
     } else {
