@@ -6,6 +6,8 @@
 - **What if standard input can't be read?** The spec says "otherwise the exit is 0", but that would
   pass off a run that was cut short as a whole one. The program gives the reason on standard error,
   and exits with 1.
+- **What if standard output can't be written?** For the same reason, the program says so on standard
+  error and exits with 101. If the reader has closed the pipe, it ends quietly with 141.
 
 ## Rules that must always hold
 1. A lock never forgets a revocation that it has learned, whatever is replayed, lost or crashed,

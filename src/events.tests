@@ -25,7 +25,7 @@ test "a bad event word, word count or tap ending is malformed" {
     each("lock", "sync", "load", "crash", "restart", "show") + each("", " a b")
   ) fails :malformed
   expect parse(each("issue", "copy", "revoke", "tap") + each("", " a", " a 1 1")) fails :malformed
-  expect parse("tap a d lost crash") fails :malformed
+  expect parse("tap a d {each("lost", "crash")} {each("lost", "crash")}") fails :malformed
 }
 
 test "a name has 1 to 32 letters, digits and hyphens, wherever it stands" {
@@ -57,6 +57,30 @@ test "a name has 1 to 32 letters, digits and hyphens, wherever it stands" {
   }
 }
 
+test "every byte is allowed in a name or a number, or else is malformed" {
+  for code in 0..=255 {
+    byte = u8(code)
+    if byte == ' ' { continue }
+    (lock, revoke) = (concat(["lock a", [byte], "a"]), concat(["revoke a 1", [byte], "1"]))
+    if byte is 'a'..='z' | '0'..='9' | '-' {
+      expect parse(lock) == :lock("a{Char(byte)}a")
+    } else {
+      expect parse(lock) fails :malformed
+    }
+
+    if byte is '0'..='9' {
+      expect parse(revoke) == :revoke("a", 101 + 10 * Int(byte - '0'))
+    } else {
+      expect parse(revoke) fails :malformed
+    }
+  }
+}
+
+test "the longest name is kept whole" {
+  longest = "x".repeat(31) + "y"
+  expect parse("issue {longest} {longest}") == :issue(longest, longest)
+}
+
 test "bytes that aren't UTF-8 are malformed" {
   expect parse(concat(["lock ", [0xff]])) fails :malformed
 }
@@ -67,6 +91,13 @@ test "a number is from 1 to 999999999, with no sign or leading zero" {
   bad = each("0", "01", "+1", "-1", "1.0", "1_0", "1e3", "x", "1000000000", "18446744073709551617")
   expect number(bad) is none
   expect parse("revoke ann {bad}") fails :malformed
+}
+
+// These limits are from the spec, and are apart from `Number` so that they check it.
+type Written = Int where 1 <= it <= 999_999_999
+
+test "every number reads as itself" (written: Written) {
+  expect parse("revoke ann {written}") == :revoke("ann", written)
 }
 
 test "any bytes are an event, a blank line or malformed" (line: List<u8>) {

@@ -137,6 +137,9 @@ test "any other arguments are refused before the first event" with scenarios {
     "--carry 1000000000",
     "--carry=1",
     "--carry 1 --carry 1",
+    "--carry 1 1",
+    "1 --carry",
+    "--",
     "--cary 1",
     "--help",
     "1",
@@ -145,7 +148,8 @@ test "any other arguments are refused before the first event" with scenarios {
 }
 
 test "a card holds 64 notices unless --carry says otherwise" with scenarios {
-  (arguments, first_kept) = each(("", 101), ("--carry 999999999", 100))
+  (arguments, first_kept) =
+    each(("", 101), ("--carry 10", 155), ("--carry 65", 100), ("--carry 999999999", 100))
   var input = "issue c cy\n", kept = List<Text>()
   for badge in 100..165 { input.add("revoke {badge} 1\n") }
   for badge in first_kept..165 { kept.push("{badge}=2") }
@@ -165,6 +169,26 @@ test "a CR isn't part of a line's end" with scenarios {
   expect_refusal("", "lock d\nshow d\r\n", "ok\n", "line 2: malformed")
 }
 
+test "a byte-order mark, a tab or a CR is part of a word, even on the first line" with scenarios {
+  expect_refusal("", each("\u{feff}lock d\n", "\t\n", "\r\n", "lock d\r"), "", "line 1: malformed")
+}
+
+test "lines of spaces are counted, and so is a last line with no LF" with scenarios {
+  expect_refusal("", "  \n".repeat(999) + "lock", "", "line 1000: malformed")
+}
+
+test "a badge may have the name of a node" with scenarios {
+  expect_session("", [
+    ("lock d", "ok"),
+    ("issue c office", "grant office 1"),
+    ("revoke office 1", "raised 2"),
+    ("revoke d 1", "raised 2"),
+    ("load d", "ok"),
+    ("tap c d", "deny"),
+    ("show office", "d=2 office=2"),
+  ])
+}
+
 test "a bad event gets the first word that applies" with scenarios {
   (event, word) = each(
     ("tap ghost d late", "malformed"),
@@ -173,6 +197,10 @@ test "a bad event gets the first word that applies" with scenarios {
     ("copy d c", "unknown"),
     ("tap ghost d", "unknown"),
     ("tap d c", "unknown"),
+    ("tap c ghost", "unknown"),
+    ("tap c office", "unknown"),
+    ("sync d", "unknown"),
+    ("load c", "unknown"),
     ("sync office", "unknown"),
     ("load office", "unknown"),
     ("crash c", "unknown"),
@@ -180,7 +208,12 @@ test "a bad event gets the first word that applies" with scenarios {
     ("show ann", "unknown"),
     ("lock office", "exists"),
     ("lock c", "exists"),
+    ("lock d", "exists"),
+    ("issue c ann", "exists"),
+    ("issue office ann", "exists"),
     ("copy c c", "exists"),
+    ("copy c d", "exists"),
+    ("copy c office", "exists"),
   )
   input = "lock d\ncrash d\nissue c ann\n{event}\nshow d\n"
   expect_refusal("", input, "ok\nok\ngrant ann 1\n", "line 4: {word}")

@@ -34,3 +34,8 @@ test "a listing is in byte order of badge" {
   expect table_of([("a0", 2, 1), ("a", 2, 2), ("a-", 2, 3), ("9", 2, 4), ("10", 2, 5)]).listing()
     == "10=2 9=2 a=2 a-=2 a0=2"
 }
+
+test "a listing has each badge's whole generation" {
+  expect table_of([("b", 999_999_999, 1), ("a", 10, 2), ("-", 1_000_000_000, 3)]).listing()
+    == "-=1000000000 a=10 b=999999999"
+}

@@ -23,4 +23,13 @@ expect_run 2 'usage\n' --carry "$(printf '\377')" < /dev/null
 # Input that can't be read mustn't pass for empty input.
 code=0
 "$PROGRAM" < . 2> err || code=$?
-[ "$code" = 1 ] && [ -s err ]
+[ "$code" = 1 ]
+[ -s err ]
+
+# Nor may answers that were lost pass for a whole run.
+if [ -w /dev/full ]; then
+  code=0
+  echo 'lock d' | "$PROGRAM" > /dev/full 2> err || code=$?
+  [ "$code" = 101 ]
+  [ -s err ]
+fi
