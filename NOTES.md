@@ -17,6 +17,10 @@
 4. A card carries the N latest notices that it was given, and no more (P3, R4).
 5. A lock that's down keeps its table, learns nothing, teaches nothing and opens for nobody (R7).
 6. A bad event changes nothing and stops the run, and the earlier answers stand.
+7. After a load, a running lock knows all that the office knows. After a tap, it knows all that the
+   card carried, even if it crashed or the write was lost (R5, R6).
+8. A door never denies a grant that the office hasn't revoked.
+9. Each notice has its own serial, and a badge's higher generation has the higher serial (R3).
 
 ## Other rules that a user would notice
 - The arguments are either none, or `--carry` and a number written as in an event. Anything else is

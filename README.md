@@ -31,20 +31,40 @@ since that lock's last load. Each lock has its own table in memory.
   result refuses a grant exactly when either table did.
 - **Decide (P2)** allows a grant exactly when its generation is at least the table's.
 - **Trim (P3)** keeps exactly the N notices of highest serial, or all if there are fewer.
-- No tap, load, crash or restart lowers a lock's generation for any badge.
-- A tap on a running lock that doesn't crash opens exactly when both the lock's table and the card's
-  allow the card's grant.
-- A tap or a load on a lock that's down changes neither the lock nor the card.
-- An event that's `unknown` or `exists` changes nothing.
+
+These hold after any run of events, on a site of any size:
+
+- **A lock's generations never fall, or pass the office's (P4).** No lock or card holds a notice
+  that the office didn't sign, and no two notices share a serial.
+- **A lock that has denied a grant never opens for it again (P5),** on any card. Nor does a lock
+  open for a grant that was revoked before the lock was loaded. It denies only revoked grants.
+- **Issue and revoke (R1, R3).** A new card is empty, with a grant at the office's generation that
+  never changes. A revoke of the current generation raises that badge alone, with the next serial,
+  and any other revoke changes nothing.
+- **A tap on a running lock (R5, R6)** merges in all that the card carried, even with `lost` or
+  `crash`. With `crash` the lock goes down. Otherwise it opens exactly when both its table and the
+  card's allow the grant. With `lost` or `crash`, the card is unchanged.
+- **A sync, or a tap that finishes (R4),** leaves the card with exactly the N notices of highest
+  serial in the merge of its table and the other's whole table, though it reads only a part of that.
+- **A load** leaves a running lock with exactly the office's table, though it reads only the news.
+- **A lock that's down (R7)** answers `down` to a tap or a load, which then changes nothing. A crash
+  or a restart keeps its table.
+- **Every event** but `show` gives the spec's answer, word for word, and no event changes a node
+  that it isn't about. An event is `unknown` or `exists` exactly when the spec says so, and then it
+  changes nothing.
+
+The proofs start from an event that has been read, and end at the text of its answer. They cover
+calls that return, so they don't rule out a panic, and they say nothing of time or memory.
 
 ## What's only tested
 
-- Over whole runs, a lock's generations never fall or pass the office's (P4), and it never opens for
-  a grant that it has denied (P5).
-- Which notices a tap, a sync or a load passes on. For speed, they read only the part of a table
-  that can matter. Generated runs compare every answer and table with a plain model of the spec.
-- Issuing and revoking, finding the nodes that an event names, reading events and arguments, and
-  what's printed.
+- Reading a line as an event, and so which lines are `malformed`.
+- Reading `--carry`, counting lines, printing the answers and errors, and exit codes.
+- How `show` writes a table. That it picks the right table is proved.
+- Speed, by a run of a million events in test/large.py.
+
+Generated runs also test P4 and P5, and compare every answer and table with a plain model of the
+spec, which shares nothing with the code or its claims.
 
 ## The code
 
@@ -55,4 +75,6 @@ since that lock's last load. Each lock has its own table in memory.
 | nodes.stet | The office, cards and locks |
 | events.stet | Reading a line as an event |
 | site.stet | The nodes by name, and each event's answer |
+| outcomes.stet | For the proofs: what each event has to do, in terms of whole tables |
+| promises.stet | For the proofs: P5, and other promises about runs of events |
 | main.stet | Arguments, streams and exit codes |
