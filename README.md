@@ -37,7 +37,7 @@ These hold after any run of events, on a site of any size:
 - **A lock's generations never fall, or pass the office's (P4).** No lock or card holds a notice
   that the office didn't sign, and no two notices share a serial.
 - **A lock that has denied a grant never opens for it again (P5),** on any card. Nor does a lock
-  open for a grant that was revoked before the lock was loaded. It denies only revoked grants.
+  open for a grant that was revoked before a load that answered `ok`. It denies only revoked grants.
 - **Issue and revoke (R1, R3).** A new card is empty, with a grant at the office's generation that
   never changes. A revoke of the current generation raises that badge alone, with the next serial,
   and any other revoke changes nothing.
@@ -45,7 +45,8 @@ These hold after any run of events, on a site of any size:
   `crash`. With `crash` the lock goes down. Otherwise it opens exactly when both its table and the
   card's allow the grant. With `lost` or `crash`, the card is unchanged.
 - **A sync, or a tap that finishes (R4),** leaves the card with exactly the N notices of highest
-  serial in the merge of its table and the other's whole table, though it reads only a part of that.
+  serial in the merge of its table and the other's whole table, or all if there are fewer. It reads
+  only a part of that table.
 - **A load** leaves a running lock with exactly the office's table, though it reads only the news.
 - **A lock that's down (R7)** answers `down` to a tap or a load, which then changes nothing. A crash
   or a restart keeps its table.
