@@ -33,3 +33,9 @@ if [ -w /dev/full ]; then
   [ "$code" = 101 ]
   [ -s err ]
 fi
+
+# Exit 2 says that the earlier answers stand, so a bad event mustn't hide that they were lost.
+code=0
+printf 'lock d\nbad\n' | "$PROGRAM" >&- 2> err || code=$?
+[ "$code" = 101 ] || { echo "lost answers: expected exit 101, but got $code"; exit 1; }
+printf 'line 2: malformed\nstandard output: answers were lost\n' | diff - err
