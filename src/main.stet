@@ -16,6 +16,10 @@ fn read_carry() -> Size? {
 }
 
 fn main() -> u8 {
+  // However the run ends, it learns whether every answer was written, and exits with 101 if not.
+  claim after Console.print(_) returned _ { Stdout.flush called }
+  claim (result == 101) == (Stdout.flush returned :failed(_))
+
   carry = read_carry() else return io.report(2, "usage")
   var site = Site.new(carry), input = io.stdin(), line_number = 0
   {
