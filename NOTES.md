@@ -7,7 +7,9 @@
   pass off a run that was cut short as a whole one. The program gives the reason on standard error,
   and exits with 1.
 - **What if standard output can't be written?** For the same reason, the program says so on standard
-  error and exits with 101. If the reader has closed the pipe, it ends quietly with 141.
+  error when the run ends, and exits with 101. It does that after reporting a bad event too, where
+  the spec's exit 2 would say that the earlier answers stand. If the reader has closed the pipe, it
+  ends quietly with 141.
 
 ## Rules that must always hold
 1. A lock never forgets a revocation that it has learned, whatever is replayed, lost or crashed,
@@ -21,6 +23,7 @@
    card carried, even if it crashed or the write was lost (R5, R6).
 8. A door never denies a grant that the office hasn't revoked.
 9. Each notice has its own serial, and a badge's higher generation has the higher serial (R3).
+10. A run that lost an answer never exits with 0, 1 or 2.
 
 ## Other rules that a user would notice
 - The arguments are either none, or `--carry` and a number written as in an event. Anything else is

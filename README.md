@@ -20,7 +20,7 @@ Build it with `stet build`. Here Ann's revoked card opens a door, until Bob's ca
     deny
 
 `--carry N` sets how many notices a card holds, which is otherwise 64. A bad event or argument stops
-the run with exit code 2.
+the run with exit code 2. If any answer couldn't be written, the exit code is 101 instead.
 
 A tap or a sync takes time in step with the notices on a card, and a load with what has changed
 since that lock's last load. Each lock has its own table in memory.
@@ -57,10 +57,13 @@ These hold after any run of events, on a site of any size:
 The proofs start from an event that has been read, and end at the text of its answer. They cover
 calls that return, so they don't rule out a panic, and they say nothing of time or memory.
 
+One thing is proved of the command itself. However a run ends, it asks the system whether all its
+answers were written, and exits with 101 if they weren't.
+
 ## What's only tested
 
 - Reading a line as an event, and so which lines are `malformed`.
-- Reading `--carry`, counting lines, printing the answers and errors, and exit codes.
+- Reading `--carry`, counting lines, printing the answers and errors, and the other exit codes.
 - How `show` writes a table. That it picks the right table is proved.
 - Speed, by a run of a million events in test/large.py.
 

@@ -20,6 +20,15 @@ fn main() -> u8 {
   claim after Console.print(_) returned _ { Stdout.flush called }
   claim (result == 101) == (Stdout.flush returned :failed(_))
 
+  exit_code = answer_events()
+
+  // The runtime only reports lost output if main returns 0, but 2 also says that the answers stand.
+  if Stdout.flush() is :failed(_) { return io.report(101, "standard output: answers were lost") }
+  exit_code
+}
+
+// Returns the exit code, if no answer was lost.
+fn answer_events() -> u8 {
   carry = read_carry() else return io.report(2, "usage")
   var site = Site.new(carry), input = io.stdin(), line_number = 0
   {
