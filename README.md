@@ -54,11 +54,14 @@ These hold after any run of events, on a site of any size:
   that it isn't about. An event is `unknown` or `exists` exactly when the spec says so, and then it
   changes nothing.
 
-The proofs start from an event that has been read, and end at the text of its answer. They cover
-calls that return, so they don't rule out a panic, and they say nothing of time or memory.
+Those proofs start from an event that has been read, and end at the text of its answer. Two more are
+about the whole command:
 
-One thing is proved of the command itself. However a run ends, it asks the system whether all its
-answers were written, and exits with 101 if they weren't.
+- **Lost answers are reported.** However the events end, it asks the system whether all the answers
+  were written, and exits with 101 if they weren't.
+- **No input makes its own code panic,** short of 2^63 lines.
+
+Nothing is proved about time or memory, so a large enough site can still run out of memory.
 
 ## What's only tested
 

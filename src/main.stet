@@ -1,4 +1,6 @@
 // Reads events from standard input, one on each line, and prints an answer to each.
+must only panic explicitly
+
 import io
 import ./events { BadEvent }
 import ./site { Site }
