@@ -28,11 +28,26 @@ def listing(ids):
 steps += [(f"show {node}", listing(range(COUNT))) for node in ("office", "loaded", "tapped")]
 steps += [("show" + " " * 10_000_000 + "guard", listing(range(COUNT - 64, COUNT)))]
 
-events = "".join(f"{event}\n" for event, _ in steps)
-run = subprocess.run(
-    [os.environ["PROGRAM"]], input=events, capture_output=True, text=True, timeout=60, check=True
-)
-answers = run.stdout.splitlines()
-assert len(answers) == len(steps)
-for (event, expected), answer in zip(steps, answers):
-    assert answer == expected, f"{event[:80]}: expected {expected[:80]}, but got {answer[:80]}"
+
+def expect_session(arguments, steps):
+    events = "".join(f"{event}\n" for event, _ in steps)
+    command = [os.environ["PROGRAM"], *arguments]
+    run = subprocess.run(
+        command, input=events, capture_output=True, text=True, timeout=60, check=True
+    )
+    answers = run.stdout.splitlines()
+    assert len(answers) == len(steps)
+    for (event, expected), answer in zip(steps, answers):
+        assert answer == expected, f"{event[:80]}: expected {expected[:80]}, but got {answer[:80]}"
+
+
+expect_session([], steps)
+
+# A card that holds nearly all of those badges, or all of them, passes them on through a door.
+for carry in (COUNT - 1, 999_999_999):
+    kept = listing(range(COUNT)[-carry:])
+    steps = [("lock d", "ok"), ("issue a ann", "grant ann 1"), ("issue b bob", "grant bob 1")]
+    steps += [(f"revoke b{i} 1", "raised 2") for i in range(COUNT)]
+    steps += [("sync a", "ok"), ("tap a d", "open"), ("tap b d", "open")]
+    steps += [(f"show {node}", kept) for node in ("a", "d", "b")]
+    expect_session(["--carry", str(carry)], steps)
