@@ -10,6 +10,15 @@
   error when the run ends, and exits with 101. It does that after reporting a bad event too, where
   the spec's exit 2 would say that the earlier answers stand. If the reader has closed the pipe, it
   ends quietly with 141.
+- **What if the file on standard input is still being written?** It's read only up to the size that
+  it had at the start, with no warning. So later events get no answer, and a half-written last line
+  counts as a whole one. The other choice is to read on, but then a file that's cut short during
+  the run wouldn't be noticed, as it is now with exit 1. A pipe is always read to its end.
+- **How large a site and `--carry` have to run well?** The spec sets no limit. Time grows with the
+  notices on a card, even for a tap that brings no news, and memory with locks times badges.
+  README.md has figures. Sites much larger than those would need tables that share their notices.
+- **How is generation 1000000000 revoked?** `revoke B 999999999` can raise a badge to it, but no
+  event can name it, so its cards can never be revoked. It takes a billion revokes to get there.
 
 ## Rules that must always hold
 1. A lock never forgets a revocation that it has learned, whatever is replayed, lost or crashed,

@@ -23,7 +23,9 @@ Build it with `stet build`. Here Ann's revoked card opens a door, until Bob's ca
 the run with exit code 2. If any answer couldn't be written, the exit code is 101 instead.
 
 A tap or a sync takes time in step with the notices on a card, and a load with what has changed
-since that lock's last load. Each lock has its own table in memory.
+since that lock's last load. So 300,000 taps and syncs among 100 locks take about 7 s, or a minute
+with `--carry 1000`. Each lock has its own table in memory, and 1,000 locks that are each loaded
+with 10,000 notices take 2 GB.
 
 ## What's proved
 
@@ -45,9 +47,8 @@ These hold after any run of events, on a site of any size:
   `crash`. With `crash` the lock goes down. Otherwise it opens exactly when both its table and the
   card's allow the grant. With `lost` or `crash`, the card is unchanged.
 - **A sync, or a tap that finishes (R4),** leaves the card with exactly the N notices of highest
-  serial in the merge of its table and the other's whole table, or all if there are fewer. It reads
-  only a part of that table.
-- **A load** leaves a running lock with exactly the office's table, though it reads only the news.
+  serial in the merge of its table and the other's whole table, or all if there are fewer.
+- **A load** leaves a running lock with exactly the office's table.
 - **A lock that's down (R7)** answers `down` to a tap or a load, which then changes nothing. A crash
   or a restart keeps its table.
 - **Every event** but `show` gives the spec's answer, word for word, and no event changes a node
@@ -68,7 +69,8 @@ Nothing is proved about time or memory, so a large enough site can still run out
 - Reading a line as an event, and so which lines are `malformed`.
 - Reading `--carry`, counting lines, printing the answers and errors, and the other exit codes.
 - How `show` writes a table. That it picks the right table is proved.
-- Speed, by a run of a million events in test/large.py.
+- Speed, and so that a tap, a sync or a load needn't read a whole table. test/large.py runs a
+  million events with the default `--carry`.
 
 Generated runs also test P4 and P5, and compare every answer and table with a plain model of the
 spec, which shares nothing with the code or its claims.
