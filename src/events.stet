@@ -19,6 +19,7 @@ pub type Event =
   | crash(Name)
   | restart(Name)
   | show(Name)
+  | behind(Badge)
 
 // Each case's name is the word that's printed for it.
 pub type BadEvent = malformed | unknown | exists
@@ -41,6 +42,7 @@ pub fn parse(line: [u8]) -> Event? {
     ["crash", lock] => :crash(name(lock))
     ["restart", lock] => :restart(name(lock))
     ["show", node] => :show(name(node))
+    ["behind", badge] => :behind(name(badge))
     else => fail BadEvent.malformed
   }
 }

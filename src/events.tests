@@ -11,6 +11,7 @@ test "each event is read" {
   expect parse("crash d") == :crash("d")
   expect parse("restart d") == :restart("d")
   expect parse("show office") == :show("office")
+  expect parse("behind ann") == :behind("ann")
 }
 
 test "only spaces separate words" {
@@ -22,7 +23,7 @@ test "only spaces separate words" {
 test "a bad event word, word count or tap ending is malformed" {
   expect parse(each("open d", "Lock d", "tap a d late", "tap a d complete")) fails :malformed
   expect parse(
-    each("lock", "sync", "load", "crash", "restart", "show") + each("", " a b")
+    each("lock", "sync", "load", "crash", "restart", "show", "behind") + each("", " a b")
   ) fails :malformed
   expect parse(each("issue", "copy", "revoke", "tap") + each("", " a", " a 1 1")) fails :malformed
   expect parse("tap a d {each("lost", "crash")} {each("lost", "crash")}") fails :malformed
@@ -36,6 +37,7 @@ test "a name has 1 to 32 letters, digits and hyphens, wherever it stands" {
     ("crash ", ""),
     ("restart ", ""),
     ("show ", ""),
+    ("behind ", ""),
     ("issue ", " b"),
     ("issue a ", ""),
     ("copy ", " b"),

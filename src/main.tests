@@ -112,6 +112,28 @@ test "a lock that crashes in a tap keeps what it learned" with scenarios {
   ])
 }
 
+test "behind lists the locks, running or down, that lack the office's generation" with scenarios {
+  expect_session("", [
+    ("behind ann", "0"),
+    ("lock west", "ok"),
+    ("lock d0", "ok"),
+    ("lock d-2", "ok"),
+    ("lock d", "ok"),
+    ("issue g guard", "grant guard 1"),
+    ("behind ann", "0"),
+    ("revoke ann 1", "raised 2"),
+    ("crash d0", "ok"),
+    ("behind ann", "4 d d-2 d0 west"),
+    ("load d", "ok"),
+    ("behind ann", "3 d-2 d0 west"),
+    ("revoke ann 2", "raised 3"),
+    ("sync g", "ok"),
+    ("tap g west crash", "down"),
+    ("behind ann", "3 d d-2 d0"),
+    ("behind west", "0"),
+  ])
+}
+
 test "empty input prints nothing" with scenarios { expect_session("", []) }
 
 test "an unknown node stops the run, and blank lines are counted" with scenarios {

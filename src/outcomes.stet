@@ -7,7 +7,7 @@ spec fn Site.has_name(self, name: Name) -> Bool {
 
 spec fn Site.lacks_node(self, event: Event) -> Bool {
   match event {
-    :lock(_) | :issue(_, _) | :revoke(_, _) => false
+    :lock(_) | :issue(_, _) | :revoke(_, _) | :behind(_) => false
     :copy_card(card, _) | :sync(card) => not @cards.has(card)
     :load(lock) | :crash(lock) | :restart(lock) => not @locks.has(lock)
     :tap(card, lock, _) => not @cards.has(card) or not @locks.has(lock)
@@ -82,6 +82,7 @@ spec fn Site.is_outcome(self, before: Site, event: Event, answer: Text) -> Bool 
       if @cards.get(name) is some(card) { return answer == card.carried.listing() }
       answer == office.listing()
     }
+    :behind(badge) => identical(self, before) and answer == roll_call(before.locks_behind(badge))
   }
 }
 

@@ -133,7 +133,26 @@ pub fn Site.apply(edit self, event: Event) -> Text {
       "ok"
     }
     :show(name) => @table_of(name).listing()
+    :behind(badge) => roll_call(@locks_behind(badge))
   }
+}
+
+// R9
+fn Site.locks_behind(self, badge: Badge) -> List<Name> {
+  claim result.is_sorted() and result.all_distinct(name => name)
+  claim every name: Name {
+    result.has(name)
+      == (@locks.has(name)
+        and @locks[name].known.all.generation(badge) < @office.known.all.generation(badge))
+  }
+
+  current = @office.known.all.generation(badge)
+  @locks.keys().filter(name => @locks[name].known.all.generation(badge) < current).sorted()
+}
+
+// Returns the number of names, and then each of them.
+fn roll_call(names: [Name]) -> Text {
+  if names.is_empty() { "0" } else { "{names.size} {names.join(" ")}" }
 }
 
 fn Site.check_free(self, name: Name) {

@@ -21,6 +21,7 @@ type Step =
   | tap(CardId, LockId, TapEnding)
   | crash(LockId)
   | restart(LockId)
+  | behind(BadgeId)
 
 // The model is written from SPEC.md, and calls none of the program's code. Its table is a list.
 data Row { badge: Int, generation: Int, serial: Int }
@@ -91,7 +92,19 @@ fn Model.take_step(edit self, step: Step) -> (Text, Text) {
       @locks[lock].is_down = false
       ("restart d{lock}", "ok")
     }
+    :behind(badge) => ("behind b{badge}", @behind(badge))
   }
+}
+
+fn Model.behind(self, badge: Int) -> Text {
+  var count = 0, names = ""
+  for id, lock in @locks {
+    if generation_in(lock.rows, badge) >= generation_in(@office, badge) { continue }
+    count += 1
+    names.add(" d{id}")
+  }
+
+  "{count}{names}"
 }
 
 fn Model.new_card_name(edit self) -> Text {
@@ -165,7 +178,7 @@ test "a long run agrees with the model" {
 fn random_step(edit rng: random.Rng) -> Step {
   card = rng.below(3)
   lock = rng.below(2)
-  match rng.below(20) {
+  match rng.below(21) {
     0 => :issue(card, rng.below(5))
     1 => :copy_card(card, rng.below(3))
     2 => :load(lock)
@@ -174,6 +187,7 @@ fn random_step(edit rng: random.Rng) -> Step {
     7..=10 => :revoke(rng.below(5))
     11..=12 => :sync(card)
     13..=15 => :tap(card, lock, TapEnding.all[rng.below(3)])
+    16 => :behind(rng.below(5))
     else => :tap(card, lock, :complete)
   }
 }
