@@ -2,20 +2,26 @@
 //
 // A card keeps only the latest notices that it's offered, so an archive keeps those apart, and a
 // tap or a sync costs the same however many badges there are. That gives the card what the whole
-// table would, because the office gives a badge's higher generation a higher serial: a notice that
+// table would, because the office gives a badge's later notice a higher serial: a notice that
 // has dropped out of the latest N can never be among them again.
 import ./notices { Badge, Notice, Serial, Table, newest }
 
 pub type Archive {
   pub readonly carry: Size,  // How many notices a card holds.
   pub readonly all: Table = Table.new(),
+  pub readonly pinned: Table = Table.new(),
   recent: Table = Table.new(),
   last_trim: ProofOnly<Table> = proof_only(Table.new()),  // `recent`, as its last trim left it.
 }
-  // A replayed card can bring a stale notice into `recent`, but never one that's ahead of `all`.
-  claim every badge, notice in @recent.notices {
-    @all.notices.has(badge) and notice.is_no_later_than(@all.notices[badge])
+  // `pinned` is exactly the pinned part of `all`.
+  claim every badge: Badge {
+    @pinned.notices.get(badge) == if @all.is_pinned(badge) { @all.notices.get(badge) } else { none }
   }
+
+  claim @pinned.notices.size == @all.pin_count()
+
+  // A replayed card brings no stale notice into `recent`.
+  claim every badge, notice in @recent.notices { @all.notices.get(badge) == notice }
 
   // `recent` only lacks a notice that a whole card of later ones has crowded out,
   claim every badge, notice in @all.notices {
@@ -24,25 +30,26 @@ pub type Archive {
 
   // and it still has each of those, or a later one for the same badge.
   claim every badge, notice in @last_trim.notices {
-    @recent.notices.has(badge)
-      and @recent.notices.get(badge) == @all.notices.get(badge)
-      and notice.serial <= @recent.notices[badge].serial
+    @recent.notices.has(badge) and notice.serial <= @recent.notices[badge].serial
   }
 
 pub fn Archive.new(carry: Size) -> Archive { Archive { carry } }
 
 pub fn Archive.learn(edit self, badge: Badge, notice: Notice) {
-  proved require if @all.notices.get(badge) is some(known) { known.is_no_later_than(notice) }
+  proved require if @all.notices.get(badge) is some(known) {
+    known.is_no_later_than(notice) or notice.is_no_later_than(known)
+  }
 
-  @all.learn(badge, notice)
+  if not @all.learn(badge, notice) { return }
   @recent.learn(badge, notice)
+  if notice.is_pinned { @pinned.learn(badge, notice) } else { @pinned.forget(badge) }
 }
 
 pub fn Archive.merge(edit self, source: Table) {
   proved require @all.agrees_with(source)
+  claim @all.is_merge_of(old @all, source) and @carry == old @carry
 
-  @all.merge(source)
-  @recent.merge(source)
+  for badge, notice in source.notices { @learn(badge, notice) }
 }
 
 // Merges this table into a card's, which then keeps its `carry` notices of highest serial (R4).
@@ -59,8 +66,6 @@ pub fn Archive.write_to(edit self, edit carried: Table) {
     trim_still_crowds_out(untrimmed, @recent, @last_trim, serial, @carry)
   }
 
-  // A stale notice is earlier than one that's crowded out, so the trim has dropped it.
-  prove every badge, notice in @recent.notices { @all.notices.get(badge) == notice }
   @last_trim = proof_only(@recent)
 
   spec offered = carried

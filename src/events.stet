@@ -13,6 +13,8 @@ pub type Event =
   | issue(card: Name, badge: Badge)
   | copy_card(original: Name, duplicate: Name)
   | revoke(badge: Badge, generation: Generation)
+  | pin(Badge)
+  | unpin(Badge)
   | sync(Name)
   | load(Name)
   | tap(card: Name, lock: Name, ending: TapEnding)
@@ -34,6 +36,8 @@ pub fn parse(line: [u8]) -> Event? {
     ["issue", card, badge] => :issue(name(card), name(badge))
     ["copy", original, duplicate] => :copy_card(name(original), name(duplicate))
     ["revoke", badge, digits] => :revoke(name(badge), number(digits) else fail BadEvent.malformed)
+    ["pin", badge] => :pin(name(badge))
+    ["unpin", badge] => :unpin(name(badge))
     ["sync", card] => :sync(name(card))
     ["load", lock] => :load(name(lock))
     ["tap", card, lock] => :tap(name(card), name(lock), :complete)

@@ -3,6 +3,8 @@ test "each event is read" {
   expect parse("issue a ann") == :issue("a", "ann")
   expect parse("copy a old") == :copy_card("a", "old")
   expect parse("revoke ann 12") == :revoke("ann", 12)
+  expect parse("pin ann") == :pin("ann")
+  expect parse("unpin ann") == :unpin("ann")
   expect parse("sync a") == :sync("a")
   expect parse("load d") == :load("d")
   expect parse("tap a d") == :tap("a", "d", :complete)
@@ -23,7 +25,8 @@ test "only spaces separate words" {
 test "a bad event word, word count or tap ending is malformed" {
   expect parse(each("open d", "Lock d", "tap a d late", "tap a d complete")) fails :malformed
   expect parse(
-    each("lock", "sync", "load", "crash", "restart", "show", "behind") + each("", " a b")
+    each("lock", "sync", "load", "crash", "restart", "show", "pin", "unpin", "behind")
+      + each("", " a b")
   ) fails :malformed
   expect parse(each("issue", "copy", "revoke", "tap") + each("", " a", " a 1 1")) fails :malformed
   expect parse("tap a d {each("lost", "crash")} {each("lost", "crash")}") fails :malformed
@@ -37,6 +40,8 @@ test "a name has 1 to 32 letters, digits and hyphens, wherever it stands" {
     ("crash ", ""),
     ("restart ", ""),
     ("show ", ""),
+    ("pin ", ""),
+    ("unpin ", ""),
     ("behind ", ""),
     ("issue ", " b"),
     ("issue a ", ""),

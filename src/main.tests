@@ -112,6 +112,77 @@ test "a lock that crashes in a tap keeps what it learned" with scenarios {
   ])
 }
 
+test "pin and unpin give the first answer that applies, and a revoke keeps a pin" with scenarios {
+  expect_session("--carry 3", [
+    ("pin ann", "none"),
+    ("unpin ann", "none"),
+    ("revoke ann 1", "raised 2"),
+    ("revoke bob 1", "raised 2"),
+    ("revoke cy 1", "raised 2"),
+    ("unpin ann", "already 2"),
+    ("pin ann", "pinned 2"),
+    ("pin bob", "pinned 2"),
+    ("pin bob", "already 2"),
+    ("pin cy", "full"),
+    ("pin dee", "none"),
+    ("revoke bob 2", "raised 3"),
+    ("show office", "ann=2* bob=3* cy=2"),
+    ("unpin ann", "unpinned 2"),
+    ("pin cy", "pinned 2"),
+    ("revoke ann 2", "raised 3"),
+    ("show office", "ann=3 bob=3* cy=2*"),
+    ("issue c cy", "grant cy 2"),
+  ])
+}
+
+test "a replayed card doesn't undo an unpin" with scenarios {
+  expect_session("--carry 2", [
+    ("lock d", "ok"),
+    ("issue g guard", "grant guard 1"),
+    ("revoke ann 1", "raised 2"),
+    ("pin ann", "pinned 2"),
+    ("sync g", "ok"),
+    ("copy g old", "ok"),
+    ("unpin ann", "unpinned 2"),
+    ("revoke bob 1", "raised 2"),
+    ("revoke cy 1", "raised 2"),
+    ("load d", "ok"),
+    ("show old", "ann=2*"),
+    ("tap old d", "open"),
+    ("show d", "ann=2 bob=2 cy=2"),
+    ("show old", "bob=2 cy=2"),
+    ("sync g", "ok"),
+    ("show g", "bob=2 cy=2"),
+  ])
+}
+
+test "a lock that missed an unpin keeps the pin until it's loaded" with scenarios {
+  expect_session("--carry 2", [
+    ("lock d", "ok"),
+    ("issue g guard", "grant guard 1"),
+    ("issue h host", "grant host 1"),
+    ("revoke ann 1", "raised 2"),
+    ("revoke bob 1", "raised 2"),
+    ("pin ann", "pinned 2"),
+    ("load d", "ok"),
+    ("unpin ann", "unpinned 2"),
+    ("revoke cy 1", "raised 2"),
+    ("pin bob", "pinned 2"),
+    ("sync g", "ok"),
+    ("show g", "bob=2* cy=2"),
+    ("tap g d", "open"),
+    ("show d", "ann=2* bob=2* cy=2"),
+    ("show g", "bob=2* cy=2"),
+    ("load d", "ok"),
+    ("show d", "ann=2 bob=2* cy=2"),
+  ])
+}
+
+test "pin takes one badge, which may be called office" with scenarios {
+  input = "revoke office 1\npin office\nbehind office\npin office 2\nshow office\n"
+  expect_refusal("", input, "raised 2\npinned 2\n0\n", "line 4: malformed")
+}
+
 test "behind lists the locks, running or down, that lack the office's generation" with scenarios {
   expect_session("", [
     ("behind ann", "0"),

@@ -1,33 +1,44 @@
 // The office, cards and locks, and what passes between them.
 import ./archive { Archive }
 import ./events { TapEnding }
-import ./notices { Badge, Generation, Grant, Notice, Table }
+import ./notices { Badge, Generation, Grant, Notice, Table, pin_limit }
+
+// Why the office signed a notice. A revoke raises the badge, and a pin or an unpin doesn't.
+data Signing { badge: Badge, is_raise: Bool, is_pinned: Bool }
 
 pub type Office {
   pub readonly known: Archive,
-  revoked: List<Badge> = [],  // The badge of each notice so far, in order of serial.
+  log: List<Signing> = [],  // One for each notice so far, in order of serial.
 }
   // The office's table holds the last notice that it signed for each badge, and nothing else.
-  claim every badge: Badge { @known.all.generation(badge) == 1 + @revoked.count_of(badge) }
-  claim every badge, notice in @known.all.notices { is_signed(@revoked, badge, notice) }
-  claim every at, badge in @revoked {
-    @known.all.notices.has(badge) and @known.all.notices[badge].serial > at
+  claim every badge: Badge { @known.all.generation(badge) == 1 + raises(@log, badge) }
+  claim every badge, notice in @known.all.notices { is_signed(@log, badge, notice) }
+  claim every at, signing in @log {
+    @known.all.notices.has(signing.badge) and @known.all.notices[signing.badge].serial > at
   }
 
-// Whether an office that revoked these badges, in this order, signed the notice along the way.
-spec fn is_signed(revoked: [Badge], badge: Badge, notice: Notice) -> Bool {
-  notice.serial <= revoked.size
-    and revoked[notice.serial - 1] == badge
-    and notice.generation == 1 + revoked[..notice.serial].count_of(badge)
+  // All of its pins fit on a card.
+  claim @known.all.pin_count() <= pin_limit(@known.carry)
+
+spec fn raises(log: [Signing], badge: Badge) -> Int {
+  log.count(signing => signing.badge == badge and signing.is_raise)
+}
+
+// Whether an office with this log signed the notice along the way.
+spec fn is_signed(log: [Signing], badge: Badge, notice: Notice) -> Bool {
+  notice.serial <= log.size
+    and log[notice.serial - 1].badge == badge
+    and log[notice.serial - 1].is_pinned == notice.is_pinned
+    and notice.generation == 1 + raises(log[..notice.serial], badge)
 }
 
 pub spec fn Office.has_signed(self, held: Table) -> Bool {
-  every badge, notice in held.notices { is_signed(@revoked, badge, notice) }
+  every badge, notice in held.notices { is_signed(@log, badge, notice) }
 }
 
-// The office gives a badge's higher generation a higher serial.
-proof fn signed_in_order(revoked: [Badge], badge: Badge, first: Notice, second: Notice) {
-  require is_signed(revoked, badge, first), is_signed(revoked, badge, second)
+// A badge's generation never falls as its serial rises.
+proof fn signed_in_order(log: [Signing], badge: Badge, first: Notice, second: Notice) {
+  require is_signed(log, badge, first), is_signed(log, badge, second)
   require first.serial <= second.serial
   claim first.is_no_later_than(second)
 }
@@ -43,9 +54,9 @@ pub proof fn signed_tables_agree(office: Office, a: Table, b: Table) {
   } by {
     // Either table may hold the earlier notice.
     if ours.serial <= b.notices[badge].serial {
-      signed_in_order(office.revoked, badge, ours, b.notices[badge])
+      signed_in_order(office.log, badge, ours, b.notices[badge])
     } else {
-      signed_in_order(office.revoked, badge, b.notices[badge], ours)
+      signed_in_order(office.log, badge, b.notices[badge], ours)
     }
   }
 }
@@ -74,12 +85,13 @@ pub type Lock {
     }
   }
 
-// Each case holds the office's generation for the badge, after the request.
+// A generation here is the office's for the badge, after the request.
 pub type Revocation = raised(Generation) | already(Generation) | future(Generation)
+pub type Pinning = no_notice | already(Generation) | full | changed(Generation)
 pub type Verdict = open | deny | down
 
 pub fn Office.new(carry: Size) -> Office {
-  claim result.known.all.notices.is_empty() and result.revoked.is_empty()
+  claim result.known.all.notices.is_empty() and result.log.is_empty()
 
   Office { known: Archive.new(carry) }
 }
@@ -91,15 +103,37 @@ pub fn Office.issue(self, badge: Badge) -> Card {
   Card { grant: Grant { badge, generation: @known.all.generation(badge) }, carried: Table.new() }
 }
 
-// Whether this is `before` with one new notice, of the badge's next generation and the next serial.
-pub spec fn Office.has_revoked(self, before: Office, badge: Badge) -> Bool {
+// Whether this is `before` with one new notice, as described and with the next serial.
+pub spec fn Office.has_added(
+  self,
+  before: Office,
+  badge: Badge,
+  is_raise: Bool,
+  is_pinned: Bool,
+) -> Bool {
   notice = @known.all.notices.get(badge) else return false
-  @revoked == before.revoked + [badge]
-    and notice.generation == before.known.all.generation(badge) + 1
-    and notice.serial == before.revoked.size + 1
+  @log == before.log + [Signing { badge, is_raise, is_pinned }]
+    and notice.generation == before.known.all.generation(badge) + Int(is_raise)
+    and notice.serial == before.log.size + 1
+    and notice.is_pinned == is_pinned
     and every other: Badge {
       other == badge or @known.all.notices.get(other) == before.known.all.notices.get(other)
     }
+}
+
+fn Office.sign(edit self, badge: Badge, is_raise: Bool, is_pinned: Bool) {
+  proved require if is_pinned and not @known.all.is_pinned(badge) {
+    @known.all.pin_count() < pin_limit(@known.carry)
+  }
+
+  claim @has_added(old self, badge, is_raise, is_pinned) and @known.carry == old @known.carry
+  claim every lock: Lock {
+    if lock.follows(old self) { lock.follows(self) }
+  }
+
+  generation = @known.all.generation(badge) + Int(is_raise)
+  @log.push(Signing { badge, is_raise, is_pinned })
+  @known.learn(badge, Notice { generation, serial: @log.size, is_pinned })
 }
 
 // R3
@@ -111,7 +145,11 @@ pub fn Office.revoke(edit self, badge: Badge, generation: Generation) -> Revocat
     :future(now) => now == before.generation(badge) and generation > now
   }
 
-  claim if result is :raised(_) { @has_revoked(old self, badge) } else { identical(self, old self) }
+  claim if result is :raised(_) {
+    @has_added(old self, badge, is_raise: true, is_pinned: before.is_pinned(badge))
+  } else {
+    identical(self, old self)
+  }
 
   claim every lock: Lock {
     if lock.follows(old self) { lock.follows(self) }
@@ -130,26 +168,40 @@ pub fn Office.revoke(edit self, badge: Badge, generation: Generation) -> Revocat
   if generation < current { return :already(current) }
   if generation > current { return :future(current) }
 
-  @revoked.push(badge)
-  @known.learn(badge, Notice { generation: current + 1, serial: @revoked.size })
+  @sign(badge, is_raise: true, is_pinned: @known.pinned.notices.has(badge))
   :raised(current + 1)
+}
+
+// Pins or unpins a badge's notice (R8).
+pub fn Office.set_pin(edit self, badge: Badge, is_pinned: Bool) -> Pinning {
+  // P8
+  claim every other: Badge {
+    @known.all.generation(other) == (old @known.all).generation(other)
+  }
+
+  notice = @known.all.notices.get(badge) else return :no_notice
+  if notice.is_pinned == is_pinned { return :already(notice.generation) }
+  if is_pinned and @known.pinned.notices.size >= pin_limit(@known.carry) { return :full }
+
+  @sign(badge, is_raise: false, is_pinned: is_pinned)
+  :changed(notice.generation)
 }
 
 // Returns a part of the office's table that has every notice whose serial is above `serial`.
 fn Office.news_after(self, serial: Size) -> Table {
-  proved require serial <= @revoked.size
+  proved require serial <= @log.size
   claim every badge, notice in result.notices { @known.all.notices.get(badge) == notice }
   claim every badge, notice in @known.all.notices {
     notice.serial <= serial or result.notices.has(badge)
   }
 
-  badges = @revoked[serial..]
+  signings = @log[serial..]
 
-  // If a few badges were revoked many times, the whole table is less to read.
-  if badges.size >= @known.all.notices.size { return @known.all }
+  // If a few badges were changed many times, the whole table is less to read.
+  if signings.size >= @known.all.notices.size { return @known.all }
 
   var news = Table.new()
-  for badge in badges { news.learn(badge, @known.all.notices[badge]) }
+  for signing in signings { news.learn(signing.badge, @known.all.notices[signing.badge]) }
   news
 }
 
@@ -185,7 +237,7 @@ pub fn Lock.restart(edit self) {
 // it.
 pub spec fn Lock.follows(self, office: Office) -> Bool {
   office.has_signed(@known.all)
-    and @loaded_serial <= office.revoked.size
+    and @loaded_serial <= office.log.size
     and every badge, notice in office.known.all.notices {
       notice.serial > @loaded_serial or @known.all.notices.get(badge) == notice
     }
@@ -211,7 +263,7 @@ pub fn Lock.load(edit self, office: Office) -> Bool {
   news = office.news_after(@loaded_serial)
   proof signed_tables_agree(office, @known.all, news)
   @known.merge(news)
-  @loaded_serial = office.revoked.size
+  @loaded_serial = office.log.size
   true
 }
 

@@ -15,6 +15,18 @@ test "only the current generation can be revoked, and only that uses a serial" {
   expect office.issue("ann").grant == Grant { badge: "ann", generation: 2 }
 }
 
+test "a pin or an unpin uses a serial only if it changes the notice" {
+  var office = office_that_revoked(["ann", "bob"])
+  expect office.set_pin("cy", each(true, false)) == :no_notice
+  expect office.set_pin("ann", false) == :already(2)
+  expect office.set_pin("ann", true) == :changed(2)
+  expect office.known.all.notices["ann"] == Notice { generation: 2, serial: 3, is_pinned: true }
+  expect office.set_pin("ann", true) == :already(2)
+  expect office.set_pin("bob", true) == :full
+  expect office.set_pin("ann", false) == :changed(2)
+  expect office.known.all.notices["ann"] == Notice { generation: 2, serial: 4 }
+}
+
 test "a card carries the latest notices, and a load brings the rest" {
   var office = office_that_revoked(["ann", "bob"]), lock = Lock.new(1)
   var card = office.issue("cy")

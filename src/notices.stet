@@ -6,13 +6,13 @@ pub type Generation = Int where it >= 1
 pub type Serial = Int where it >= 1
 
 // A notice's badge is its key in a table.
-pub data Notice { generation: Generation, serial: Serial }
+pub data Notice { generation: Generation, serial: Serial, is_pinned: Bool = false }
 pub data Grant { badge: Badge, generation: Generation }
 
 pub type Table { pub readonly notices: Map<Badge, Notice> = Map() }
 
 pub spec fn Notice.is_no_later_than(self, other: Notice) -> Bool {
-  self == other or (@generation < other.generation and @serial < other.serial)
+  self == other or (@generation <= other.generation and @serial < other.serial)
 }
 
 // Whether generations and serials put each badge's two notices in the same order.
@@ -44,16 +44,24 @@ pub fn Table.allows(self, grant: Grant) -> Bool {
   }
 }
 
-// Stores a notice, unless the table's notice for that badge is as new already.
-pub fn Table.learn(edit self, badge: Badge, notice: Notice) {
-  if @notices.get(badge) is some(known) and known.generation >= notice.generation { return }
+// Stores a notice and returns true, unless the table's notice for that badge is as new already.
+pub fn Table.learn(edit self, badge: Badge, notice: Notice) -> ignorable Bool {
+  if @notices.get(badge) is some(known)
+      and (known.generation, known.serial) >= (notice.generation, notice.serial) {
+    return false
+  }
+
   @notices[badge] = notice
+  true
 }
+
+pub fn Table.forget(edit self, badge: Badge) { @notices.swap_remove(badge) }
 
 // The notice that a merge of two tables keeps for a badge (R2).
 pub spec fn newest(a: Table, b: Table, badge: Badge) -> Notice? {
   first = a.notices.get(badge) else return b.notices.get(badge)
   second = b.notices.get(badge) else return first
+  if second.generation == first.generation and second.serial > first.serial { return second }
   if second.generation > first.generation { second } else { first }
 }
 
@@ -129,8 +137,28 @@ pub spec fn Table.is_latest_of(self, a: Table, b: Table, limit: Size) -> Bool {
     }
 }
 
-// Returns `B=G` pairs in byte order of badge, or `-` if there are none.
+pub spec fn Table.is_pinned(self, badge: Badge) -> Bool {
+  @notices.get(badge) is some(notice) and notice.is_pinned
+}
+
+pub spec fn Table.pin_count(self) -> Int { @notices.values().count(notice => notice.is_pinned) }
+
+// P, for a card that holds `carry` notices.
+pub fn pin_limit(carry: Size) -> Size {
+  claim 2 * result == carry or 2 * result == carry + 1
+
+  carry.ceil_div(2)
+}
+
+// Returns `B=G` pairs in byte order of badge, with `*` after a pinned one, or `-` if there are
+// none.
 pub fn Table.listing(self) -> Text {
   if @notices.is_empty() { return "-" }
-  @notices.keys().sorted().map(badge => "{badge}={@generation(badge)}").join(" ")
+  @notices.keys()
+    .sorted()
+    .map(badge => {
+      notice = @notices[badge]
+      "{badge}={notice.generation}{if notice.is_pinned { "*" } else { "" }}"
+    })
+    .join(" ")
 }

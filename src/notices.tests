@@ -11,6 +11,17 @@ test "a merge keeps each badge's highest generation, with its serial" {
   expect merged == table_of([("ann", 3, 4), ("bob", 3, 5), ("cy", 2, 3), ("di", 2, 6)])
 }
 
+test "between equal generations, a merge keeps the higher serial, pinned or not" {
+  is_later_pinned = each(true, false)
+  var earlier = Table.new(), later = Table.new()
+  earlier.learn("ann", Notice { generation: 2, serial: 4, is_pinned: not is_later_pinned })
+  later.learn("ann", Notice { generation: 2, serial: 5, is_pinned: is_later_pinned })
+  var merged = copy each(earlier, later)
+  merged.merge(later)
+  merged.merge(earlier)
+  expect merged == later
+}
+
 test "a grant is allowed from the table's generation up" {
   known = table_of([("ann", 3, 2)])
   expect not known.allows(Grant { badge: "ann", generation: 2 })

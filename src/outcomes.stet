@@ -7,7 +7,7 @@ spec fn Site.has_name(self, name: Name) -> Bool {
 
 spec fn Site.lacks_node(self, event: Event) -> Bool {
   match event {
-    :lock(_) | :issue(_, _) | :revoke(_, _) | :behind(_) => false
+    :lock(_) | :issue(_, _) | :revoke(_, _) | :pin(_) | :unpin(_) | :behind(_) => false
     :copy_card(card, _) | :sync(card) => not @cards.has(card)
     :load(lock) | :crash(lock) | :restart(lock) => not @locks.has(lock)
     :tap(card, lock, _) => not @cards.has(card) or not @locks.has(lock)
@@ -58,7 +58,35 @@ spec fn Site.is_outcome(self, before: Site, event: Event, answer: Text) -> Bool 
           and answer == if generation < current { "already {current}" } else { "future {current}" }
       }
 
-      answer == "raised {current + 1}" and @office.has_revoked(before.office, badge)
+      answer == "raised {current + 1}"
+        and @office.has_added(
+          before.office,
+          badge,
+          is_raise: true,
+          is_pinned: office.is_pinned(badge),
+        )
+    }
+    :pin(badge) => {
+      notice = office.notices.get(badge) else return answer == "none" and identical(self, before)
+      if notice.is_pinned {
+        return answer == "already {notice.generation}" and identical(self, before)
+      }
+
+      if office.pin_count() == pin_limit(before.carry) {
+        return answer == "full" and identical(self, before)
+      }
+
+      answer == "pinned {notice.generation}"
+        and @office.has_added(before.office, badge, is_raise: false, is_pinned: true)
+    }
+    :unpin(badge) => {
+      notice = office.notices.get(badge) else return answer == "none" and identical(self, before)
+      if not notice.is_pinned {
+        return answer == "already {notice.generation}" and identical(self, before)
+      }
+
+      answer == "unpinned {notice.generation}"
+        and @office.has_added(before.office, badge, is_raise: false, is_pinned: false)
     }
     :sync(name) => {
       (some(card), some(was)) = (@cards.get(name), before.cards.get(name)) else return false

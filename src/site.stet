@@ -2,8 +2,8 @@
 part outcomes, promises
 
 import ./events { BadEvent, Event, Name, TapEnding }
-import ./nodes { Card, Lock, Office }
-import ./notices { Badge, Grant, Table }
+import ./nodes { Card, Lock, Office, Pinning }
+import ./notices { Badge, Grant, Table, pin_limit }
 
 const office_name = "office"
 
@@ -82,7 +82,8 @@ pub fn Site.apply(edit self, event: Event) -> Text {
     changed_card(event) == name or identical(@cards.get(name), before.cards.get(name))
   }
 
-  claim event is :revoke(_, _) or identical(@office.known.all, before.office.known.all)
+  claim event is :revoke(_, _) | :pin(_) | :unpin(_)
+    or identical(@office.known.all, before.office.known.all)
   claim @carry == before.carry
 
   match event {
@@ -107,6 +108,8 @@ pub fn Site.apply(edit self, event: Event) -> Text {
       :already(current) => "already {current}"
       :future(current) => "future {current}"
     }
+    :pin(badge) => pin_answer(@office.set_pin(badge, true), "pinned")
+    :unpin(badge) => pin_answer(@office.set_pin(badge, false), "unpinned")
     :sync(name) => {
       edit card = @cards.get(name) else fail BadEvent.unknown
       card.sync(edit @office)
@@ -134,6 +137,15 @@ pub fn Site.apply(edit self, event: Event) -> Text {
     }
     :show(name) => @table_of(name).listing()
     :behind(badge) => roll_call(@locks_behind(badge))
+  }
+}
+
+fn pin_answer(pinning: Pinning, changed_word: Str) -> Text {
+  match pinning {
+    :no_notice => "none"
+    :already(current) => "already {current}"
+    :full => "full"
+    :changed(current) => "{changed_word} {current}"
   }
 }
 
