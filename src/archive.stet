@@ -1,10 +1,11 @@
 // The table of a lock or the office, which keeps every badge (R4).
 //
-// A card keeps only the latest notices that it's offered, so an archive keeps those apart, and a
-// tap or a sync costs the same however many badges there are. That gives the card what the whole
-// table would, because the office gives a badge's later notice a higher serial: a notice that
-// has dropped out of the latest N can never be among them again.
-import ./notices { Badge, Notice, Serial, Table, newest }
+// A card keeps only pinned notices and the latest ones, so an archive keeps those apart, and a tap
+// or a sync costs the same however many other badges there are. That gives the card what the whole
+// table would, because the office gives a badge's later notice a higher serial: a notice that has
+// dropped out of the latest N can never be among them again. But an unpin can bring an older pin
+// back among the latest P, so all the pins are kept apart.
+import ./notices { Badge, Notice, Serial, Table, pin_limit }
 
 pub type Archive {
   pub readonly carry: Size,  // How many notices a card holds.
@@ -52,10 +53,11 @@ pub fn Archive.merge(edit self, source: Table) {
   for badge, notice in source.notices { @learn(badge, notice) }
 }
 
-// Merges this table into a card's, which then keeps its `carry` notices of highest serial (R4).
+// Merges this table into a card's, which then keeps its latest pins, and the latest of the rest
+// (R4).
 pub fn Archive.write_to(edit self, edit carried: Table) {
-  proved require @all.agrees_with(carried)
-  claim carried.is_latest_of(old carried, @all, @carry)
+  proved require @all.covers(carried)
+  claim carried.is_kept_of(@all, @carry) and carried.notices.size <= @carry
   claim identical(@all, old @all) and @carry == old @carry
 
   spec untrimmed = @recent
@@ -68,28 +70,15 @@ pub fn Archive.write_to(edit self, edit carried: Table) {
 
   @last_trim = proof_only(@recent)
 
-  spec offered = carried
+  // The pins come from this table and not the card, which may hold one that has been undone.
+  var pins = Table.new()
+  pins.merge(@pinned)
+  pins.trim(pin_limit(@carry))
+
   carried.merge(@recent)
-  spec merged = carried
-  carried.trim(@carry)
-  prove every serial: Serial {
-    if @recent.crowds_out(serial, @carry) { carried.crowds_out(serial, @carry) }
-  } by {
-    trim_still_crowds_out(merged, carried, @recent, serial, @carry)
-  }
-
-  // Whatever the whole table would have added, the trim would have dropped.
-  prove every badge: Badge {
-    if newest(offered, @all, badge) is some(notice) {
-      merged.notices.get(badge) == notice or carried.crowds_out(notice.serial, @carry)
-    }
-  }
-
-  prove every badge, notice in merged.notices {
-    newest(offered, @all, badge) is some(latest) and notice.is_no_later_than(latest)
-  }
-
-  prove every badge, notice in carried.notices { newest(offered, @all, badge) == notice }
+  for badge, _ in pins.notices { carried.forget(badge) }
+  carried.trim(@carry - pins.notices.size)
+  carried.merge(pins)
 }
 
 // If a table has a whole card of notices from `serial` on, a trim keeps nothing earlier.

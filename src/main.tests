@@ -178,6 +178,121 @@ test "a lock that missed an unpin keeps the pin until it's loaded" with scenario
   ])
 }
 
+test "a pinned notice outlasts later revocations, and reaches a door" with scenarios {
+  expect_session("--carry 2", [
+    ("lock d", "ok"),
+    ("issue s ann", "grant ann 1"),
+    ("issue g guard", "grant guard 1"),
+    ("revoke ann 1", "raised 2"),
+    ("revoke bob 1", "raised 2"),
+    ("revoke cy 1", "raised 2"),
+    ("sync g", "ok"),
+    ("show g", "bob=2 cy=2"),
+    ("pin ann", "pinned 2"),
+    ("revoke dee 1", "raised 2"),
+    ("revoke eve 1", "raised 2"),
+    ("sync g", "ok"),
+    ("show g", "ann=2* eve=2"),
+    ("behind ann", "1 d"),
+    ("tap s d", "open"),
+    ("tap g d", "open"),
+    ("behind ann", "0"),
+    ("tap s d", "deny"),
+    ("show s", "ann=2* eve=2"),
+    ("behind bob", "1 d"),
+  ])
+}
+
+test "a card fills the places that pins leave with the latest of the rest" with scenarios {
+  expect_session("--carry 4", [
+    ("issue g guard", "grant guard 1"),
+    ("revoke ann 1", "raised 2"),
+    ("pin ann", "pinned 2"),
+    ("revoke bob 1", "raised 2"),
+    ("revoke cy 1", "raised 2"),
+    ("revoke dee 1", "raised 2"),
+    ("revoke eve 1", "raised 2"),
+    ("sync g", "ok"),
+    ("show g", "ann=2* cy=2 dee=2 eve=2"),
+    ("unpin ann", "unpinned 2"),
+    ("revoke fay 1", "raised 2"),
+    ("sync g", "ok"),
+    ("show g", "ann=2 dee=2 eve=2 fay=2"),
+    ("pin ann", "pinned 2"),
+    ("pin bob", "pinned 2"),
+    ("pin cy", "full"),
+    ("sync g", "ok"),
+    ("show g", "ann=2* bob=2* eve=2 fay=2"),
+  ])
+}
+
+test "a lock that lacks only a pin isn't behind" with scenarios {
+  expect_session("--carry 1", [
+    ("lock e", "ok"),
+    ("lock d", "ok"),
+    ("lock d-2", "ok"),
+    ("issue g guard", "grant guard 1"),
+    ("behind ann", "0"),
+    ("revoke ann 1", "raised 2"),
+    ("crash e", "ok"),
+    ("behind ann", "3 d d-2 e"),
+    ("load d-2", "ok"),
+    ("pin ann", "pinned 2"),
+    ("behind ann", "2 d e"),
+    ("revoke bob 1", "raised 2"),
+    ("sync g", "ok"),
+    ("show g", "ann=2*"),
+    ("tap g e", "down"),
+    ("load e", "down"),
+    ("tap g d crash", "down"),
+    ("behind ann", "1 e"),
+    ("show d", "ann=2*"),
+    ("show d-2", "ann=2"),
+    ("tap g d-2 lost", "open"),
+    ("show d-2", "ann=2*"),
+    ("restart e", "ok"),
+    ("load e", "ok"),
+    ("show e", "ann=2* bob=2"),
+    ("behind ann", "0"),
+    ("behind bob", "2 d d-2"),
+  ])
+}
+
+test "a card takes a lock's latest pins, and an unpin brings an older one back" with scenarios {
+  expect_session("--carry 2", [
+    ("lock d", "ok"),
+    ("issue g guard", "grant guard 1"),
+    ("revoke ann 1", "raised 2"),
+    ("revoke bob 1", "raised 2"),
+    ("pin ann", "pinned 2"),
+    ("load d", "ok"),
+    ("unpin ann", "unpinned 2"),
+    ("pin bob", "pinned 2"),
+    ("revoke cy 1", "raised 2"),
+    ("sync g", "ok"),
+    ("tap g d", "open"),
+    ("show d", "ann=2* bob=2* cy=2"),
+    ("show g", "bob=2* cy=2"),
+    ("unpin bob", "unpinned 2"),
+    ("revoke dee 1", "raised 2"),
+    ("sync g", "ok"),
+    ("tap g d", "open"),
+    ("show g", "ann=2* dee=2"),
+  ])
+}
+
+test "64 leavers don't bury a pinned notice, and 32 pins leave room for 32 of them" with scenarios {
+  var input = "issue c cy\n", kept = List<Text>()
+  for badge in 100..133 { input.add("revoke {badge} 1\npin {badge}\n") }
+  for badge in 200..264 { input.add("revoke {badge} 1\n") }
+  for badge in 100..132 { kept.push("{badge}=2*") }
+  for badge in 232..264 { kept.push("{badge}=2") }
+  with_tool(() => {
+    output = run_command("", input: input + "pin 132\nsync c\nshow c\n").stdout
+    expect output.ends_with("\nfull\nok\n{kept.join(" ")}\n")
+  })
+}
+
 test "pin takes one badge, which may be called office" with scenarios {
   input = "revoke office 1\npin office\nbehind office\npin office 2\nshow office\n"
   expect_refusal("", input, "raised 2\npinned 2\n0\n", "line 4: malformed")

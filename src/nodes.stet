@@ -207,7 +207,8 @@ fn Office.news_after(self, serial: Size) -> Table {
 
 pub fn Card.sync(edit self, edit office: Office) {
   proved require office.has_signed(@carried)
-  claim @carried.is_latest_of((old self).carried, office.known.all, office.known.carry)
+  claim office.known.all.is_merge_of((old self).carried, office.known.all)
+  claim @carried.is_kept_of(office.known.all, office.known.carry)
   claim @grant == old @grant
   claim identical(office.known.all, (old office).known.all)
 
@@ -286,7 +287,7 @@ pub fn Lock.tap(edit self, edit card: Card, ending: TapEnding) -> Verdict {
   claim if old @is_down { identical(self, old self) }
   claim if result is :down or ending is :lost { identical(card, old card) }
   claim if result is not :down and ending is :complete {
-    card.carried.is_latest_of((old card).carried, @known.all, @known.carry)
+    card.carried.is_kept_of(@known.all, @known.carry)
   }
 
   claim card.grant == old card.grant

@@ -125,16 +125,43 @@ pub spec fn Table.crowds_out(self, serial: Serial, limit: Size) -> Bool {
   @notices.size == limit and every _, kept in @notices { serial <= kept.serial }
 }
 
-// Whether this table has the `limit` notices of highest serial in the merge of two whole tables, or
-// all of them if there are fewer (R4).
-pub spec fn Table.is_latest_of(self, a: Table, b: Table, limit: Size) -> Bool {
+// Whether merging `other` into this table would add nothing.
+pub spec fn Table.covers(self, other: Table) -> Bool {
+  every badge, notice in other.notices {
+    @notices.has(badge) and notice.is_no_later_than(@notices[badge])
+  }
+}
+
+// Whether this table has the `limit` pinned notices of highest serial in `whole`, or all of them if
+// there are fewer.
+pub spec fn Table.is_latest_pins_of(self, whole: Table, limit: Size) -> Bool {
   @notices.size <= limit
-    and (every badge, notice in @notices { newest(a, b, badge) == notice })
-    and every badge: Badge {
-      if newest(a, b, badge) is some(notice) {
-        @notices.has(badge) or @crowds_out(notice.serial, limit)
-      }
+    and (every badge, notice in @notices {
+      notice.is_pinned and whole.notices.get(badge) == notice
+    })
+    and every badge, notice in whole.notices {
+      not notice.is_pinned or @notices.has(badge) or @crowds_out(notice.serial, limit)
     }
+}
+
+// The same, for the notices in `whole` that aren't among `pins`, whether they're pinned or not.
+pub spec fn Table.is_latest_rest_of(self, whole: Table, pins: Table, limit: Size) -> Bool {
+  @notices.size <= limit
+    and (every badge, notice in @notices {
+      not pins.notices.has(badge) and whole.notices.get(badge) == notice
+    })
+    and every badge, notice in whole.notices {
+      pins.notices.has(badge) or @notices.has(badge) or @crowds_out(notice.serial, limit)
+    }
+}
+
+// Whether this is what a card keeps of a merge that gave `whole` (R4).
+pub spec fn Table.is_kept_of(self, whole: Table, carry: Size) -> Bool {
+  any pins: Table, rest: Table {
+    pins.is_latest_pins_of(whole, pin_limit(carry))
+      and rest.is_latest_rest_of(whole, pins, carry - pins.notices.size)
+      and @is_merge_of(rest, pins)
+  }
 }
 
 pub spec fn Table.is_pinned(self, badge: Badge) -> Bool {

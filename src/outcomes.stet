@@ -90,7 +90,7 @@ spec fn Site.is_outcome(self, before: Site, event: Event, answer: Text) -> Bool 
     }
     :sync(name) => {
       (some(card), some(was)) = (@cards.get(name), before.cards.get(name)) else return false
-      answer == "ok" and card.carried.is_latest_of(was.carried, office, before.carry)
+      answer == "ok" and is_written(card.carried, was.carried, office, before.carry)
     }
     :load(name) => {
       (some(lock), some(was)) = (@locks.get(name), before.locks.get(name)) else return false
@@ -112,6 +112,11 @@ spec fn Site.is_outcome(self, before: Site, event: Event, answer: Text) -> Bool 
     }
     :behind(badge) => identical(self, before) and answer == roll_call(before.locks_behind(badge))
   }
+}
+
+// R4. The other table has all that the card did, so it's also the merge of the two.
+spec fn is_written(carried: Table, before: Table, other: Table, carry: Size) -> Bool {
+  other.is_merge_of(before, other) and carried.is_kept_of(other, carry)
 }
 
 // R5 to R7
@@ -136,6 +141,5 @@ spec fn Site.is_tap_outcome(
   known.is_merge_of(old_lock.known.all, old_card.carried)
     and lock.is_down == (ending is :crash)
     and answer == (if ending is :crash { "down" } else if is_current { "open" } else { "deny" })
-    and (ending is not :complete
-      or card.carried.is_latest_of(old_card.carried, known, before.carry))
+    and (ending is not :complete or is_written(card.carried, old_card.carried, known, before.carry))
 }

@@ -16,6 +16,8 @@ type Step =
   | copy_card(CardId, CardId)
   | revoke(BadgeId)
   | revoke_near(BadgeId, Miss)
+  | pin(BadgeId)
+  | unpin(BadgeId)
   | sync(CardId)
   | load(LockId)
   | tap(CardId, LockId, TapEnding)
@@ -24,7 +26,7 @@ type Step =
   | behind(BadgeId)
 
 // The model is written from SPEC.md, and calls none of the program's code. Its table is a list.
-data Row { badge: Int, generation: Int, serial: Int }
+data Row { badge: Int, generation: Int, serial: Int, is_pinned: Bool }
 data ModelCard { name: Text, badge: Int, generation: Int, rows: List<Row> = [] }
 data ModelLock { rows: List<Row> = [], is_down: Bool = false }
 
@@ -42,17 +44,31 @@ fn generation_in(rows: [Row], badge: Int) -> Int {
 }
 
 fn merged(a: [Row], b: [Row]) -> List<Row> {
-  a.filter(row => row.generation >= generation_in(b, row.badge))
-    + b.filter(row => row.generation > generation_in(a, row.badge))
+  a.filter(row => not b.any(other => beats(other, row)))
+    + b.filter(row => not a.any(other => other == row or beats(other, row)))
+}
+
+fn beats(winner: Row, loser: Row) -> Bool {
+  if winner.badge != loser.badge { return false }
+  if winner.generation == loser.generation { return winner.serial > loser.serial }
+  winner.generation > loser.generation
+}
+
+fn latest(rows: [Row], places: Int) -> List<Row> {
+  rows.filter(row => rows.count(other => other.serial > row.serial) < places)
 }
 
 fn trimmed(rows: [Row], carry: Int) -> List<Row> {
-  rows.filter(row => rows.count(other => other.serial > row.serial) < carry)
+  pins = latest(rows.filter(row => row.is_pinned), carry - carry / 2)
+  pins + latest(rows.filter(row => not pins.has(row)), carry - pins.size)
 }
 
 fn shown(rows: [Row]) -> Text {
   if rows.is_empty() { return "-" }
-  rows.map(row => "b{row.badge}={row.generation}").sorted().join(" ")
+  rows
+    .map(row => "b{row.badge}={row.generation}" + "*".repeat(Int(row.is_pinned)))
+    .sorted()
+    .join(" ")
 }
 
 // Takes a step, and returns its line of input and the answer that's due.
@@ -70,6 +86,8 @@ fn Model.take_step(edit self, step: Step) -> (Text, Text) {
     }
     :revoke(badge) => @revoke(badge, generation_in(@office, badge))
     :revoke_near(badge, miss) => @revoke(badge, max(generation_in(@office, badge) + miss, 1))
+    :pin(badge) => ("pin b{badge}", @pin(badge))
+    :unpin(badge) => ("unpin b{badge}", @unpin(badge))
     :sync(card) => {
       @cards[card].rows = trimmed(merged(@cards[card].rows, @office), @carry)
       ("sync {@cards[card].name}", "ok")
@@ -117,10 +135,29 @@ fn Model.revoke(edit self, badge: Int, asked: Int) -> (Text, Text) {
   current = generation_in(@office, badge)
   if asked < current { return (line, "already {current}") }
   if asked > current { return (line, "future {current}") }
+  @store(badge, current + 1, @office.any(row => row.badge == badge and row.is_pinned))
+  (line, "raised {current + 1}")
+}
+
+fn Model.pin(edit self, badge: Int) -> Text {
+  known = @office.first_where(row => row.badge == badge) else return "none"
+  if known.is_pinned { return "already {known.generation}" }
+  if 2 * @office.count(row => row.is_pinned) >= @carry { return "full" }
+  @store(badge, known.generation, true)
+  "pinned {known.generation}"
+}
+
+fn Model.unpin(edit self, badge: Int) -> Text {
+  known = @office.first_where(row => row.badge == badge) else return "none"
+  if not known.is_pinned { return "already {known.generation}" }
+  @store(badge, known.generation, false)
+  "unpinned {known.generation}"
+}
+
+fn Model.store(edit self, badge: Int, generation: Int, is_pinned: Bool) {
   @serial += 1
   @office.retain(row => row.badge != badge)
-  @office.push(Row { badge, generation: current + 1, serial: @serial })
-  (line, "raised {current + 1}")
+  @office.push(Row { badge, generation, serial: @serial, is_pinned })
 }
 
 fn Model.tap(edit self, card_id: CardId, lock_id: LockId, ending: TapEnding) -> Text {
@@ -167,18 +204,19 @@ test "every answer and table is the model's" (carry: Carry, steps: List<Step>) {
   expect_same_as_model(carry, steps)
 }
 
-// Generated lists are short, and seldom have a card drop a notice that it meets again.
+// Generated lists are short, and seldom have a card drop a notice that it meets again, or a lock
+// miss an unpin.
 test "a long run agrees with the model" {
-  carry = each(1..=4)
+  (carry, has_pins) = (each(1..=4), each(false, true))
   var rng = random.new(u64(carry))
-  steps = List.filled_by(3000, _ => random_step(edit rng))
+  steps = List.filled_by(3000, _ => random_step(edit rng, has_pins))
   expect_same_as_model(carry, steps)
 }
 
-fn random_step(edit rng: random.Rng) -> Step {
+fn random_step(edit rng: random.Rng, has_pins: Bool) -> Step {
   card = rng.below(3)
   lock = rng.below(2)
-  match rng.below(21) {
+  match rng.below(if has_pins { 29 } else { 21 }) {
     0 => :issue(card, rng.below(5))
     1 => :copy_card(card, rng.below(3))
     2 => :load(lock)
@@ -188,6 +226,8 @@ fn random_step(edit rng: random.Rng) -> Step {
     11..=12 => :sync(card)
     13..=15 => :tap(card, lock, TapEnding.all[rng.below(3)])
     16 => :behind(rng.below(5))
+    21..=24 => :pin(rng.below(5))
+    25..=28 => :unpin(rng.below(5))
     else => :tap(card, lock, :complete)
   }
 }
