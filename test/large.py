@@ -51,3 +51,32 @@ for carry in (COUNT - 1, 999_999_999):
     steps += [("sync a", "ok"), ("tap a d", "open"), ("tap b d", "open")]
     steps += [(f"show {node}", kept) for node in ("a", "d", "b")]
     expect_session(["--carry", str(carry)], steps)
+
+# Every badge is pinned in turn, and then unpinned. The first stays pinned, and has to keep
+# travelling. This would pass its time limit if a tap or a sync read the pins that were undone.
+steps = [("lock loaded", "ok"), ("lock tapped", "ok"), ("issue guard guard", "grant guard 1")]
+steps += [("revoke b0 1", "raised 2"), ("pin b0", "pinned 2")]
+for i in range(1, COUNT):
+    steps += [
+        (f"revoke b{i} 1", "raised 2"),
+        (f"pin b{i}", "pinned 2"),
+        ("load loaded", "ok"),
+        (f"behind b{i}", "1 tapped"),
+        (f"unpin b{i}", "unpinned 2"),
+        ("sync guard", "ok"),
+        ("tap guard tapped", "open"),
+        ("tap guard loaded", "open"),
+    ]
+steps += [("show guard", "b0=2* " + listing(range(COUNT - 63, COUNT)))]
+steps += [(f"show {node}", "b0=2* " + listing(range(1, COUNT))) for node in ("loaded", "tapped")]
+expect_session([], steps)
+
+# The largest card has room for all of those badges as pins, and as many locks are behind.
+locks = sorted(f"d{i}" for i in range(COUNT))
+steps = [(f"lock {lock}", "ok") for lock in reversed(locks)] + [("issue a ann", "grant ann 1")]
+for i in range(COUNT):
+    steps += [(f"revoke b{i} 1", "raised 2"), (f"pin b{i}", "pinned 2")]
+steps += [("sync a", "ok"), ("tap a d0", "open")]
+steps += [("behind b0", f"{COUNT - 1} {' '.join(locks[1:])}")]
+steps += [(f"show {node}", listing(range(COUNT)).replace("=2", "=2*")) for node in ("a", "d0")]
+expect_session(["--carry", "999999999"], steps)
