@@ -44,6 +44,26 @@ pub fn Archive.learn(edit self, badge: Badge, notice: Notice) {
   if not @all.learn(badge, notice) { return }
   @recent.learn(badge, notice)
   if notice.is_pinned { @pinned.learn(badge, notice) } else { @pinned.forget(badge) }
+
+  // Otherwise the next tap or sync would have to sort all that had been loaded or revoked.
+  if @recent.notices.size > 2 * @carry { @trim_recent() }
+}
+
+fn Archive.trim_recent(edit self) {
+  claim identical(@all, old @all) and identical(@pinned, old @pinned) and @carry == old @carry
+  claim every badge, notice in @all.notices {
+    @recent.notices.has(badge) or @recent.crowds_out(notice.serial, @carry)
+  }
+
+  spec untrimmed = @recent
+  @recent.trim(@carry)
+  prove every serial: Serial {
+    if @last_trim.crowds_out(serial, @carry) { @recent.crowds_out(serial, @carry) }
+  } by {
+    trim_still_crowds_out(untrimmed, @recent, @last_trim, serial, @carry)
+  }
+
+  @last_trim = proof_only(@recent)
 }
 
 pub fn Archive.merge(edit self, source: Table) {
@@ -60,15 +80,7 @@ pub fn Archive.write_to(edit self, edit carried: Table) {
   claim carried.is_kept_of(@all, @carry) and carried.notices.size <= @carry
   claim identical(@all, old @all) and @carry == old @carry
 
-  spec untrimmed = @recent
-  @recent.trim(@carry)
-  prove every serial: Serial {
-    if @last_trim.crowds_out(serial, @carry) { @recent.crowds_out(serial, @carry) }
-  } by {
-    trim_still_crowds_out(untrimmed, @recent, @last_trim, serial, @carry)
-  }
-
-  @last_trim = proof_only(@recent)
+  @trim_recent()
 
   // The pins come from this table and not the card, which may hold one that has been undone.
   var pins = Table.new()

@@ -187,24 +187,6 @@ pub fn Office.set_pin(edit self, badge: Badge, is_pinned: Bool) -> Pinning {
   :changed(notice.generation)
 }
 
-// Returns a part of the office's table that has every notice whose serial is above `serial`.
-fn Office.news_after(self, serial: Size) -> Table {
-  proved require serial <= @log.size
-  claim every badge, notice in result.notices { @known.all.notices.get(badge) == notice }
-  claim every badge, notice in @known.all.notices {
-    notice.serial <= serial or result.notices.has(badge)
-  }
-
-  signings = @log[serial..]
-
-  // If a few badges were changed many times, the whole table is less to read.
-  if signings.size >= @known.all.notices.size { return @known.all }
-
-  var news = Table.new()
-  for signing in signings { news.learn(signing.badge, @known.all.notices[signing.badge]) }
-  news
-}
-
 pub fn Card.sync(edit self, edit office: Office) {
   proved require office.has_signed(@carried)
   claim office.known.all.is_merge_of((old self).carried, office.known.all)
@@ -246,7 +228,7 @@ pub spec fn Lock.follows(self, office: Office) -> Bool {
 
 // Returns false if the lock is down (R7).
 pub fn Lock.load(edit self, office: Office) -> Bool {
-  proved require @follows(office)
+  proved require @follows(office) and @known.carry == office.known.carry
   claim @follows(office)
   claim result == not old @is_down
   claim if result {
@@ -255,15 +237,22 @@ pub fn Lock.load(edit self, office: Office) -> Bool {
     }
   }
 
-  claim @is_down == old @is_down
+  claim @is_down == old @is_down and @known.carry == old @known.carry
   claim if old @is_down { identical(self, old self) }
 
   if @is_down { return false }
 
   // A lock forgets nothing, so it still has all that its last load gave it.
-  news = office.news_after(@loaded_serial)
-  proof signed_tables_agree(office, @known.all, news)
-  @known.merge(news)
+  news = office.log[@loaded_serial..]
+  if news.size < office.known.all.notices.size {
+    for signing in news {
+      @known.learn(signing.badge, office.known.all.notices[signing.badge])
+    }
+  } else {
+    // The lock knows nothing that the office doesn't, and a copy of the whole table is quicker.
+    @known = office.known
+  }
+
   @loaded_serial = office.log.size
   true
 }

@@ -1,6 +1,6 @@
-// A sync with this office leaves a card with one notice.
-fn office_that_revoked(badges: [Str]) -> Office {
-  var office = Office.new(1)
+// A sync with this office leaves a card with `carry` notices.
+fn office_that_revoked(badges: [Str], carry: Size = 1) -> Office {
+  var office = Office.new(carry)
   for badge in badges { _ = office.revoke(badge, office.known.all.generation(badge)) }
   office
 }
@@ -53,7 +53,7 @@ test "a tap's ending says which of its steps happen" {
   )
   var card = Office.new(1).issue("ann"), lock = Lock.new(2)
   var office = office_that_revoked(["ann"])
-  expect lock.load(office)
+  expect lock.load(office_that_revoked(["ann"], carry: 2))
   _ = office.revoke("bob", 1)
   card.sync(edit office)
 
@@ -64,7 +64,7 @@ test "a tap's ending says which of its steps happen" {
 }
 
 test "a lock that's down keeps its table, and neither learns nor teaches" {
-  var office = office_that_revoked(["ann"]), lock = Lock.new(2)
+  var office = office_that_revoked(["ann"]), lock = Lock.new(1)
   expect lock.load(office)
   lock.crash()
   _ = office.revoke("bob", 1)

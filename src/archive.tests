@@ -1,0 +1,14 @@
+// A tap or a sync reads all of `recent` and `pinned`, so this is what keeps each of them quick.
+test "what's kept apart doesn't grow with the other notices, or with pins that were undone" {
+  var archive = Archive.new(3)
+  for id in 1..=100 {
+    archive.learn("b{id}", Notice { generation: 2, serial: 2 * id, is_pinned: true })
+    expect archive.pinned.listing() == "b{id}=2*"
+    archive.learn("b{id}", Notice { generation: 2, serial: 2 * id + 1 })
+    expect archive.recent.notices.size <= 6
+  }
+
+  var carried = Table.new()
+  archive.write_to(edit carried)
+  expect carried.listing() == "b100=2 b98=2 b99=2"
+}
