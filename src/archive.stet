@@ -5,7 +5,7 @@
 // table would, because the office gives a badge's later notice a higher serial: a notice that has
 // dropped out of the latest N can never be among them again. But an unpin can bring an older pin
 // back among the latest P, so all the pins are kept apart.
-import ./notices { Badge, Notice, Serial, Table, pin_limit }
+import ./notices { Badge, Notice, Serial, Table, newest, pin_limit }
 
 pub type Archive {
   pub readonly carry: Size,  // How many notices a card holds.
@@ -41,6 +41,21 @@ pub fn Archive.learn(edit self, badge: Badge, notice: Notice) {
     known.is_no_later_than(notice) or notice.is_no_later_than(known)
   }
 
+  claim @carry == old @carry
+  claim @all.notices.get(badge)
+    == if (old @all).notices.get(badge) is some(known) and notice.is_no_later_than(known) {
+      known
+    } else {
+      notice
+    }
+
+  claim every other: Badge {
+    other == badge or @all.notices.get(other) == (old @all).notices.get(other)
+  }
+
+  claim @all.pin_count()
+    <= (old @all).pin_count() + Int(notice.is_pinned and not (old @all).is_pinned(badge))
+
   if not @all.learn(badge, notice) { return }
   @recent.learn(badge, notice)
   if notice.is_pinned { @pinned.learn(badge, notice) } else { @pinned.forget(badge) }
@@ -60,7 +75,7 @@ fn Archive.trim_recent(edit self) {
   prove every serial: Serial {
     if @last_trim.crowds_out(serial, @carry) { @recent.crowds_out(serial, @carry) }
   } by {
-    trim_still_crowds_out(untrimmed, @recent, @last_trim, serial, @carry)
+    trim_still_crowds_out(untrimmed, @recent, @last_trim, [], serial, @carry)
   }
 
   @last_trim = proof_only(@recent)
@@ -70,14 +85,27 @@ pub fn Archive.merge(edit self, source: Table) {
   proved require @all.agrees_with(source)
   claim @all.is_merge_of(old @all, source) and @carry == old @carry
 
-  for badge, notice in source.notices { @learn(badge, notice) }
+  for badge, notice in source.notices {
+    invariant @carry == old @carry
+    invariant every other: Badge {
+      @all.notices.get(other)
+        == if _rest.has(other) {
+          (old @all).notices.get(other)
+        } else {
+          newest(old @all, source, other)
+        }
+    }
+
+    @learn(badge, notice)
+  }
 }
 
 // Merges this table into a card's, which then keeps its latest pins, and the latest of the rest
 // (R4).
 pub fn Archive.write_to(edit self, edit carried: Table) {
   proved require @all.covers(carried)
-  claim carried.is_kept_of(@all, @carry) and carried.notices.size <= @carry
+  claim carried.is_kept_of(@all, @carry)
+  claim if @all.pin_count() <= pin_limit(@carry) { carried.has_pins_of(@all) }
   claim identical(@all, old @all) and @carry == old @carry
 
   @trim_recent()
@@ -85,37 +113,94 @@ pub fn Archive.write_to(edit self, edit carried: Table) {
   // The pins come from this table and not the card, which may hold one that has been undone.
   var pins = Table.new()
   pins.merge(@pinned)
+  prove pins.notices.size <= @all.pin_count() and pins.has_pins_of(@all)
   pins.trim(pin_limit(@carry))
+  prove pins.is_latest_pins_of(@all, pin_limit(@carry))
+  prove if @all.pin_count() <= pin_limit(@carry) { pins.has_pins_of(@all) }
 
   carried.merge(@recent)
-  for badge, _ in pins.notices { carried.forget(badge) }
-  carried.trim(@carry - pins.notices.size)
+  prove @all.covers(carried)
+  prove every badge, notice in @recent.notices { carried.notices.get(badge) == notice }
+  spec merged = carried
+  for badge, _ in pins.notices {
+    invariant every other: Badge {
+      carried.notices.get(other)
+        == if pins.notices.has(other) and not _rest.has(other) {
+          none
+        } else {
+          merged.notices.get(other)
+        }
+    }
+
+    carried.forget(badge)
+  }
+
+  spec offered = carried
+  places = @carry - pins.notices.size
+  carried.trim(places)
+  proof trim_keeps_the_latest_rest(@all, @recent, pins, offered, carried, places)
+  spec rest = carried
   carried.merge(pins)
+  prove carried.is_merge_of(rest, pins)
 }
 
-// If a table has a whole card of notices from `serial` on, a trim keeps nothing earlier.
+// Whatever else the whole table would have added to a card, the trim would have dropped.
+proof fn trim_keeps_the_latest_rest(
+  whole: Table,
+  recent: Table,
+  pins: Table,
+  before: Table,
+  after: Table,
+  places: Size,
+) {
+  require after.is_trim_of(before, places), whole.covers(before)
+  require every badge, _ in pins.notices { not before.notices.has(badge) }
+  require every badge, notice in recent.notices {
+    whole.notices.get(badge) == notice
+      and (pins.notices.has(badge) or before.notices.get(badge) == notice)
+  }
+
+  require every badge, notice in whole.notices {
+    recent.notices.has(badge) or recent.crowds_out(notice.serial, places + pins.notices.size)
+  }
+
+  claim after.is_latest_rest_of(whole, pins, places)
+
+  prove every badge, notice in whole.notices {
+    if not recent.notices.has(badge) { after.crowds_out(notice.serial, places) }
+  } by {
+    trim_still_crowds_out(before, after, recent, pins.notices.keys(), notice.serial, places)
+  }
+
+  // A stale notice is earlier than one that's crowded out, so the trim has dropped it.
+  prove every badge, notice in after.notices { whole.notices.get(badge) == notice } by {
+    prove before.notices.get(badge) == notice
+    prove whole.notices.has(badge) and notice.is_no_later_than(whole.notices[badge])
+    cases recent.notices.has(badge)
+  }
+}
+
+// If a table and `spared` have a whole card of notices from `serial` on, a trim of that table to
+// the places that `spared` leaves keeps nothing earlier.
 proof fn trim_still_crowds_out(
   before: Table,
   after: Table,
   full: Table,
+  spared: [Badge],
   serial: Serial,
   limit: Size,
 ) {
-  require after.notices.size == min(limit, before.notices.size)
-  require every badge, notice in after.notices { before.notices.get(badge) == notice }
-  require every badge, notice in before.notices {
-    after.notices.has(badge) or every _, kept in after.notices { notice.serial <= kept.serial }
-  }
-
-  require full.crowds_out(serial, limit)
+  require after.is_trim_of(before, limit)
+  require full.notices.size == limit + spared.size
+  require every badge in spared { not before.notices.has(badge) }
   require every badge, _ in full.notices {
-    before.notices.has(badge) and serial <= before.notices[badge].serial
+    spared.has(badge) or (before.notices.has(badge) and serial <= before.notices[badge].serial)
   }
 
   claim after.crowds_out(serial, limit)
 
-  pigeonhole(full.notices.keys(), badge => badge, before.notices.keys())
-  if every badge, _ in full.notices { after.notices.has(badge) } {
-    pigeonhole(full.notices.keys(), badge => badge, after.notices.keys())
+  pigeonhole(full.notices.keys(), badge => badge, before.notices.keys() + spared)
+  if every badge, _ in full.notices { after.notices.has(badge) or spared.has(badge) } {
+    pigeonhole(full.notices.keys(), badge => badge, after.notices.keys() + spared)
   }
 }

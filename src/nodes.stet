@@ -43,6 +43,18 @@ proof fn signed_in_order(log: [Signing], badge: Badge, first: Notice, second: No
   claim first.is_no_later_than(second)
 }
 
+// Nobody is ahead of the office.
+pub proof fn office_covers(office: Office, held: Table) {
+  require office.has_signed(held)
+  claim office.known.all.covers(held)
+
+  prove every badge, notice in held.notices {
+    office.known.all.notices.has(badge) and notice.is_no_later_than(office.known.all.notices[badge])
+  } by {
+    signed_in_order(office.log, badge, notice, office.known.all.notices[badge])
+  }
+}
+
 pub proof fn signed_tables_agree(office: Office, a: Table, b: Table) {
   require office.has_signed(a), office.has_signed(b)
   claim a.agrees_with(b)
@@ -174,10 +186,35 @@ pub fn Office.revoke(edit self, badge: Badge, generation: Generation) -> Revocat
 
 // Pins or unpins a badge's notice (R8).
 pub fn Office.set_pin(edit self, badge: Badge, is_pinned: Bool) -> Pinning {
-  // P8
-  claim every other: Badge {
-    @known.all.generation(other) == (old @known.all).generation(other)
+  spec before = old @known.all
+  claim match result {
+    :no_notice => not before.notices.has(badge)
+    :already(now) => before.notices.has(badge)
+      and before.is_pinned(badge) == is_pinned
+      and now == before.generation(badge)
+    :full => before.notices.has(badge)
+      and is_pinned
+      and not before.is_pinned(badge)
+      and before.pin_count() == pin_limit(@known.carry)
+    :changed(now) => before.notices.has(badge)
+      and before.is_pinned(badge) != is_pinned
+      and now == before.generation(badge)
+      and (not is_pinned or before.pin_count() < pin_limit(@known.carry))
   }
+
+  claim if result is :changed(_) {
+    @has_added(old self, badge, is_raise: false, is_pinned: is_pinned)
+  } else {
+    identical(self, old self)
+  }
+
+  claim @known.carry == old @known.carry
+  claim every lock: Lock {
+    if lock.follows(old self) { lock.follows(self) }
+  }
+
+  // P8
+  claim every other: Badge { @known.all.generation(other) == before.generation(other) }
 
   notice = @known.all.notices.get(badge) else return :no_notice
   if notice.is_pinned == is_pinned { return :already(notice.generation) }
@@ -191,10 +228,11 @@ pub fn Card.sync(edit self, edit office: Office) {
   proved require office.has_signed(@carried)
   claim office.known.all.is_merge_of((old self).carried, office.known.all)
   claim @carried.is_kept_of(office.known.all, office.known.carry)
+  claim @carried.has_pins_of(office.known.all)
   claim @grant == old @grant
   claim identical(office.known.all, (old office).known.all)
 
-  proof signed_tables_agree(office, office.known.all, @carried)
+  proof office_covers(office, @carried)
   office.known.write_to(edit @carried)
 }
 
@@ -243,9 +281,16 @@ pub fn Lock.load(edit self, office: Office) -> Bool {
   if @is_down { return false }
 
   // A lock forgets nothing, so it still has all that its last load gave it.
+  proof office_covers(office, @known.all)
   news = office.log[@loaded_serial..]
   if news.size < office.known.all.notices.size {
-    for signing in news {
+    for at, signing in news {
+      invariant office.has_signed(@known.all) and @known.carry == old @known.carry
+      invariant office.known.all.covers(@known.all)
+      invariant every badge, notice in office.known.all.notices {
+        notice.serial > @loaded_serial + at or @known.all.notices.get(badge) == notice
+      }
+
       @known.learn(signing.badge, office.known.all.notices[signing.badge])
     }
   } else {
@@ -276,7 +321,8 @@ pub fn Lock.tap(edit self, edit card: Card, ending: TapEnding) -> Verdict {
   claim if old @is_down { identical(self, old self) }
   claim if result is :down or ending is :lost { identical(card, old card) }
   claim if result is not :down and ending is :complete {
-    card.carried.is_kept_of(@known.all, @known.carry)
+    @known.all.is_merge_of((old card).carried, @known.all)
+      and card.carried.is_kept_of(@known.all, @known.carry)
   }
 
   claim card.grant == old card.grant

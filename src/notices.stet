@@ -80,6 +80,8 @@ pub fn Table.merge(edit self, source: Table) {
     @generation(badge) == max((old self).generation(badge), source.generation(badge))
   }
 
+  claim @notices.size <= (old self).notices.size + source.notices.size
+
   // A notice is kept whole, so that its serial stays with its generation.
   claim every badge, notice in @notices {
     (old self).notices.get(badge) == notice or source.notices.get(badge) == notice
@@ -93,13 +95,18 @@ pub fn Table.merge(edit self, source: Table) {
   for badge, notice in source.notices { @learn(badge, notice) }
 }
 
+// Whether this has the `limit` notices of highest serial in `before`, or all if there are fewer.
+pub spec fn Table.is_trim_of(self, before: Table, limit: Size) -> Bool {
+  @notices.size == min(limit, before.notices.size)
+    and (every badge, notice in @notices { before.notices.get(badge) == notice })
+    and every badge, notice in before.notices {
+      @notices.has(badge) or @crowds_out(notice.serial, limit)
+    }
+}
+
 // Trim (P3).
 pub fn Table.trim(edit self, limit: Size) {
-  claim @notices.size == min(limit, (old self).notices.size)
-  claim every badge, notice in @notices { (old self).notices.get(badge) == notice }
-  claim every badge, notice in (old self).notices {
-    @notices.has(badge) or every _, kept in @notices { notice.serial <= kept.serial }
-  }
+  claim @is_trim_of(old self, limit)
 
   if @notices.size <= limit { return }
   spec before = @notices
@@ -121,7 +128,7 @@ pub fn Table.trim(edit self, limit: Size) {
 }
 
 // Whether the table is full, with notices that are all at least as late as `serial`.
-pub spec fn Table.crowds_out(self, serial: Serial, limit: Size) -> Bool {
+pub spec fn Table.crowds_out(self, serial: Serial, limit: Int) -> Bool {
   @notices.size == limit and every _, kept in @notices { serial <= kept.serial }
 }
 
@@ -157,7 +164,7 @@ pub spec fn Table.is_latest_rest_of(self, whole: Table, pins: Table, limit: Size
 
 // Whether this is what a card keeps of a merge that gave `whole` (R4).
 pub spec fn Table.is_kept_of(self, whole: Table, carry: Size) -> Bool {
-  any pins: Table, rest: Table {
+  @notices.size <= carry and any pins: Table, rest: Table {
     pins.is_latest_pins_of(whole, pin_limit(carry))
       and rest.is_latest_rest_of(whole, pins, carry - pins.notices.size)
       and @is_merge_of(rest, pins)
@@ -166,6 +173,10 @@ pub spec fn Table.is_kept_of(self, whole: Table, carry: Size) -> Bool {
 
 pub spec fn Table.is_pinned(self, badge: Badge) -> Bool {
   @notices.get(badge) is some(notice) and notice.is_pinned
+}
+
+pub spec fn Table.has_pins_of(self, whole: Table) -> Bool {
+  every badge, notice in whole.notices { not notice.is_pinned or @notices.get(badge) == notice }
 }
 
 pub spec fn Table.pin_count(self) -> Int { @notices.values().count(notice => notice.is_pinned) }

@@ -123,6 +123,7 @@ pub fn Site.apply(edit self, event: Event) -> Text {
       edit card = @cards.get(card_name) else fail BadEvent.unknown
       edit lock = @locks.get(lock_name) else fail BadEvent.unknown
       proof nodes.signed_tables_agree(@office, lock.known.all, card.carried)
+      proof nodes.office_covers(@office, card.carried)
       lock.tap(edit card, ending).name
     }
     :crash(name) => {
