@@ -171,6 +171,34 @@ pub spec fn Table.is_kept_of(self, whole: Table, carry: Size) -> Bool {
   }
 }
 
+// The badges whose notices are at least as late as `serial`.
+spec fn Table.badges_from(self, serial: Serial) -> [Badge] {
+  @notices.keys().filter(badge => @notices.get(badge) is some(notice) and notice.serial >= serial)
+}
+
+// P7: however many pins there are, a card keeps each of the latest N - P notices in its merge.
+pub proof fn pins_leave_room(kept: Table, whole: Table, carry: Size, badge: Badge, notice: Notice) {
+  require kept.is_kept_of(whole, carry), whole.notices.get(badge) == notice
+  require whole.badges_from(notice.serial).size <= carry - pin_limit(carry)
+  claim kept.notices.get(badge) == notice
+
+  prove every pins: Table, rest: Table {
+    if pins.is_latest_pins_of(whole, pin_limit(carry))
+        and rest.is_latest_rest_of(whole, pins, carry - pins.notices.size) {
+      pins.notices.has(badge) or rest.notices.has(badge)
+    }
+  } by {
+    // Otherwise this notice and all of the rest would be more than N - P.
+    if not pins.notices.has(badge) and not rest.notices.has(badge) {
+      pigeonhole(
+        rest.notices.keys() + [badge],
+        each_badge => each_badge,
+        whole.badges_from(notice.serial),
+      )
+    }
+  }
+}
+
 pub spec fn Table.is_pinned(self, badge: Badge) -> Bool {
   @notices.get(badge) is some(notice) and notice.is_pinned
 }

@@ -59,3 +59,29 @@ pub fn only_revoked_cards_are_denied(take site: Site, lock: Name, visit: Visit) 
   site.visit(visit, lock) != "deny"
     or not site.office.known.all.allows(site.cards[visit.card].grant)
 }
+
+// P6: if the office's notice that revokes a grant is pinned, a running lock that a synced card taps
+// next denies that grant from then on, however the tap ends.
+pub fn pinned_notice_shuts_out(
+  take site: Site,
+  lock: Name,
+  revoked: Grant,
+  courier: Visit,
+  between: [Event],
+  visit: Visit,
+) -> Bool {
+  claim if succeeds { result }
+
+  notice = site.office.known.all.notices.get(revoked.badge) else return true
+  if not notice.is_pinned or notice.generation <= revoked.generation { return true }
+  if site.locks.get(lock) is some(door) and door.is_down { return true }
+  _ = site.apply(:sync(courier.card))
+  _ = site.visit(courier, lock)
+  for event in between {
+    invariant site.locks.has(lock) and not site.locks[lock].known.all.allows(revoked)
+
+    _ = site.apply(event)
+  }
+
+  site.visit(visit, lock) != "open" or site.cards[visit.card].grant != revoked
+}

@@ -41,6 +41,13 @@ pub type Site {
     }
   }
 
+  // R2: a lock never goes back to an earlier notice, so no replay undoes a pin or an unpin.
+  claim every method {
+    every name, lock in old @locks {
+      @locks.has(name) and @locks[name].known.all.covers(lock.known.all)
+    }
+  }
+
   // R1: a card's grant never changes, and is never ahead of the office, where no revoke could reach
   // it.
   claim every method {
@@ -85,6 +92,13 @@ pub fn Site.apply(edit self, event: Event) -> Text {
   claim event is :revoke(_, _) | :pin(_) | :unpin(_)
     or identical(@office.known.all, before.office.known.all)
   claim @carry == before.carry
+
+  // P8
+  claim if event is :pin(_) | :unpin(_) {
+    every badge: Badge {
+      @office.known.all.generation(badge) == before.office.known.all.generation(badge)
+    }
+  }
 
   match event {
     :lock(name) => {
