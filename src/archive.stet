@@ -86,7 +86,6 @@ pub fn Archive.merge(edit self, source: Table) {
   claim @all.is_merge_of(old @all, source) and @carry == old @carry
 
   for badge, notice in source.notices {
-    invariant @carry == old @carry
     invariant every other: Badge {
       @all.notices.get(other)
         == if _rest.has(other) {
@@ -173,11 +172,7 @@ proof fn trim_keeps_the_latest_rest(
   }
 
   // A stale notice is earlier than one that's crowded out, so the trim has dropped it.
-  prove every badge, notice in after.notices { whole.notices.get(badge) == notice } by {
-    prove before.notices.get(badge) == notice
-    prove whole.notices.has(badge) and notice.is_no_later_than(whole.notices[badge])
-    cases recent.notices.has(badge)
-  }
+  prove every badge, notice in after.notices { whole.notices.get(badge) == notice }
 }
 
 // If a table and `spared` have a whole card of notices from `serial` on, a trim of that table to
@@ -199,7 +194,6 @@ proof fn trim_still_crowds_out(
 
   claim after.crowds_out(serial, limit)
 
-  pigeonhole(full.notices.keys(), badge => badge, before.notices.keys() + spared)
   if every badge, _ in full.notices { after.notices.has(badge) or spared.has(badge) } {
     pigeonhole(full.notices.keys(), badge => badge, after.notices.keys() + spared)
   }

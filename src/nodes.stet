@@ -47,12 +47,6 @@ proof fn signed_in_order(log: [Signing], badge: Badge, first: Notice, second: No
 pub proof fn office_covers(office: Office, held: Table) {
   require office.has_signed(held)
   claim office.known.all.covers(held)
-
-  prove every badge, notice in held.notices {
-    office.known.all.notices.has(badge) and notice.is_no_later_than(office.known.all.notices[badge])
-  } by {
-    signed_in_order(office.log, badge, notice, office.known.all.notices[badge])
-  }
 }
 
 pub proof fn signed_tables_agree(office: Office, a: Table, b: Table) {
@@ -232,6 +226,7 @@ pub fn Card.sync(edit self, edit office: Office) {
   claim @grant == old @grant
   claim identical(office.known.all, (old office).known.all)
 
+  // The card adds nothing to the office's table, so that table is their merge.
   proof office_covers(office, @carried)
   office.known.write_to(edit @carried)
 }
