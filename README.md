@@ -22,10 +22,17 @@ Build it with `stet build`. Here Ann's revoked card opens a door, until Bob's ca
 `--carry N` sets how many notices a card holds, which is otherwise 64. A bad event or argument stops
 the run with exit code 2. If any answer couldn't be written, the exit code is 101 instead.
 
-A tap or a sync takes time in step with the notices on a card, and a load with what has changed
-since that lock's last load. So 300,000 taps and syncs among 100 locks take about 7 s, or a minute
-with `--carry 1000`. Each lock has its own table in memory, and 1,000 locks that are each loaded
-with 10,000 notices take 2 GB.
+Routine revocations push an urgent one off the cards. `pin ann` keeps Ann's notice travelling,
+`behind ann` lists the doors that haven't heard, and `unpin ann` frees its place. Pins get up to P
+of a card's N places, which is half, rounded up. So with `--carry 1`, a pin takes the only place.
+A lock that missed an unpin keeps passing that pin on, where it can displace an older pin that still
+stands, until the unpin reaches it by a card or a load.
+
+A tap or a sync takes time in step with the notices on a card and the pins in the two tables, a load
+with what has changed since that lock's last load, and `behind` with the number of locks. So 300,000
+taps and syncs among 100 locks take about 7 s, or a minute with `--carry 1000`. With pins on the
+cards, they take about twice as long. Each lock has its own table in memory, and 1,000 locks that
+are each loaded with 10,000 notices take 1 to 1.5 GB.
 
 ## What's proved
 
@@ -42,18 +49,27 @@ These hold after any run of events, on a site of any size:
   open for a grant that was revoked before a load that answered `ok`. It denies only revoked grants.
 - **Issue and revoke (R1, R3).** A new card is empty, with a grant at the office's generation that
   never changes. A revoke of the current generation raises that badge alone, with the next serial,
-  and any other revoke changes nothing.
+  and leaves it pinned or not as it was. Any other revoke changes nothing.
+- **Pin and unpin (R8, P8)** replace that badge's notice alone, with the next serial, or else change
+  nothing. They never change a generation at the office, which never has more than P pins.
+- **No replay undoes a pin or an unpin (R2).** A lock never goes back to an earlier notice.
 - **A tap on a running lock (R5, R6)** merges in all that the card carried, even with `lost` or
   `crash`. With `crash` the lock goes down. Otherwise it opens exactly when both its table and the
   card's allow the grant. With `lost` or `crash`, the card is unchanged.
-- **A sync, or a tap that finishes (R4),** leaves the card with exactly the N notices of highest
-  serial in the merge of its table and the other's whole table, or all if there are fewer.
+- **A sync, or a tap that finishes (R4),** leaves the card with exactly this much of the merge of
+  its table and the other's whole table: the P pinned notices of highest serial, or all if there are
+  fewer, and then the highest serials among the rest, up to N in all. So it has the latest N − P,
+  however many pins there are (P7).
+- **A card that has just synced carries all of the office's pins (P6).** A running lock that it taps
+  next never again opens for a grant that they revoke, however that tap ends.
+- **`behind` (R9)** finds exactly the locks whose generation is below the office's, each once and in
+  order, and changes nothing.
 - **A load** leaves a running lock with exactly the office's table.
 - **A lock that's down (R7)** answers `down` to a tap or a load, which then changes nothing. A crash
   or a restart keeps its table.
-- **Every event** but `show` gives the spec's answer, word for word, and no event changes a node
-  that it isn't about. An event is `unknown` or `exists` exactly when the spec says so, and then it
-  changes nothing.
+- **Every event** but `show` and `behind` gives the spec's answer, word for word, and no event
+  changes a node that it isn't about. An event is `unknown` or `exists` exactly when the spec says
+  so, and then it changes nothing.
 
 Those proofs start from an event that has been read, and end at the text of its answer. Two more are
 about the whole command:
@@ -68,9 +84,10 @@ Nothing is proved about time or memory, so a large enough site can still run out
 
 - Reading a line as an event, and so which lines are `malformed`.
 - Reading `--carry`, counting lines, printing the answers and errors, and the other exit codes.
-- How `show` writes a table. That it picks the right table is proved.
+- How `show` writes a table, and how `behind` writes its count and names. That they pick the right
+  table and the right locks is proved.
 - Speed, and so that a tap, a sync or a load needn't read a whole table. test/large.py runs a
-  million events with the default `--carry`.
+  million events with the default `--carry`, and nearly as many again with pins.
 
 Generated runs also test P4 and P5, and compare every answer and table with a plain model of the
 spec, which shares nothing with the code or its claims.
@@ -79,11 +96,11 @@ spec, which shares nothing with the code or its claims.
 
 | In src/ | What it holds |
 |-|-|
-| notices.stet | Tables, with merge, decide and trim |
-| archive.stet | A lock's or the office's table, with its latest notices kept apart |
+| notices.stet | Tables, with merge, decide and trim, and what a card has to keep |
+| archive.stet | A lock's or the office's table, with its pins and latest notices kept apart |
 | nodes.stet | The office, cards and locks |
 | events.stet | Reading a line as an event |
 | site.stet | The nodes by name, and each event's answer |
 | outcomes.stet | For the proofs: what each event has to do, in terms of whole tables |
-| promises.stet | For the proofs: P5, and other promises about runs of events |
+| promises.stet | For the proofs: P5, P6 and other promises about runs of events |
 | main.stet | Arguments, streams and exit codes |
