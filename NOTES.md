@@ -1,11 +1,17 @@
 # Notes
 
 ## Open questions about the spec
-None.
+- **Should `mirror L M` ever take a notice away from M?** The ticket says that `show M` then prints
+  what `show L` does, even if M is in service. But if M has heard something that L hasn't, an exact
+  copy would make M forget it, and open for a card that it has denied. That breaks rules 1 and 3
+  below. Going back past a pin or an unpin would also let an old card undo it (rule 13). The ticket
+  doesn't lift those rules, so a mirror merges (R10): M keeps its later notices, and only then does
+  `show M` differ from `show L`. With `ann=2` at east and `bob=2` at west, `mirror east west` leaves
+  west with `ann=2 bob=2`. An exact copy there would need exceptions to P4 and P5.
 
 ## Rules that must always hold
-1. A lock never forgets a revocation that it has learned, whatever is replayed, lost or crashed,
-   and never knows of one that the office didn't make (P1, P4).
+1. A lock never forgets a revocation that it has learned, whatever is replayed, lost, crashed or
+   mirrored, and never knows of one that the office didn't make (P1, P4).
 2. A door opens exactly when the card's grant is at least as new as what the lock knows (P2).
 3. Once a lock has denied a grant, it never opens for that grant again (P5).
 4. A card holds at most N notices. It keeps the latest P pinned ones in its merge, and then the
@@ -21,6 +27,9 @@ None.
     running lock that it taps next denies the grants that they revoke (P6).
 12. A pin or an unpin never changes a generation at the office (P8).
 13. Replaying an old card never undoes a pin or an unpin that a lock has learned (R2).
+14. Once `mirror L M` has answered `ok`, M denies every grant that L would have denied at that
+    moment (P9).
+15. A mirror changes no card, no lock other than M, and nothing at the office (P10).
 
 ## Other rules that a user would notice
 - The arguments are either none, or `--carry` and a number written as in an event. Anything else is
