@@ -17,6 +17,7 @@ pub type Event =
   | unpin(Badge)
   | sync(Name)
   | load(Name)
+  | mirror(source: Name, target: Name)
   | tap(card: Name, lock: Name, ending: TapEnding)
   | crash(Name)
   | restart(Name)
@@ -40,6 +41,7 @@ pub fn parse(line: [u8]) -> Event? {
     ["unpin", badge] => :unpin(name(badge))
     ["sync", card] => :sync(name(card))
     ["load", lock] => :load(name(lock))
+    ["mirror", source, target] => :mirror(name(source), name(target))
     ["tap", card, lock] => :tap(name(card), name(lock), :complete)
     ["tap", card, lock, "lost"] => :tap(name(card), name(lock), :lost)
     ["tap", card, lock, "crash"] => :tap(name(card), name(lock), :crash)

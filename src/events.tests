@@ -7,6 +7,7 @@ test "each event is read" {
   expect parse("unpin ann") == :unpin("ann")
   expect parse("sync a") == :sync("a")
   expect parse("load d") == :load("d")
+  expect parse("mirror d e") == :mirror("d", "e")
   expect parse("tap a d") == :tap("a", "d", :complete)
   expect parse("tap a d lost") == :tap("a", "d", :lost)
   expect parse("tap a d crash") == :tap("a", "d", :crash)
@@ -28,7 +29,9 @@ test "a bad event word, word count or tap ending is malformed" {
     each("lock", "sync", "load", "crash", "restart", "show", "pin", "unpin", "behind")
       + each("", " a b")
   ) fails :malformed
-  expect parse(each("issue", "copy", "revoke", "tap") + each("", " a", " a 1 1")) fails :malformed
+  expect parse(
+    each("issue", "copy", "revoke", "mirror", "tap") + each("", " a", " a 1 1")
+  ) fails :malformed
   expect parse("tap a d {each("lost", "crash")} {each("lost", "crash")}") fails :malformed
 }
 
@@ -48,6 +51,8 @@ test "a name has 1 to 32 letters, digits and hyphens, wherever it stands" {
     ("copy ", " b"),
     ("copy a ", ""),
     ("revoke ", " 1"),
+    ("mirror ", " e"),
+    ("mirror d ", ""),
     ("tap ", " d"),
     ("tap ", " d lost"),
     ("tap ", " d crash"),

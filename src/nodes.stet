@@ -297,6 +297,16 @@ pub fn Lock.load(edit self, office: Office) -> Bool {
   true
 }
 
+// Returns false if either lock is down (R7). This merges, since a plain copy would forget whatever
+// only this lock had heard (R10).
+pub fn Lock.mirror(edit self, source: Lock) -> Bool {
+  proved require @known.all.agrees_with(source.known.all)
+
+  if @is_down or source.is_down { return false }
+  @known.merge(source.known.all)
+  true
+}
+
 // R5 to R7
 pub fn Lock.tap(edit self, edit card: Card, ending: TapEnding) -> Verdict {
   proved require @known.all.agrees_with(card.carried)

@@ -10,6 +10,7 @@ spec fn Site.lacks_node(self, event: Event) -> Bool {
     :lock(_) | :issue(_, _) | :revoke(_, _) | :pin(_) | :unpin(_) | :behind(_) => false
     :copy_card(card, _) | :sync(card) => not @cards.has(card)
     :load(lock) | :crash(lock) | :restart(lock) => not @locks.has(lock)
+    :mirror(source, target) => not @locks.has(source) or not @locks.has(target)
     :tap(card, lock, _) => not @cards.has(card) or not @locks.has(lock)
     :show(name) => not @has_name(name)
   }
@@ -20,10 +21,10 @@ spec fn new_name(event: Event) -> Name? {
 }
 
 spec fn changed_lock(event: Event) -> Name? {
-  if event is :lock(name) | :load(name) | :tap(_, name, _) | :crash(name) | :restart(name) {
-    name
-  } else {
-    none
+  match event {
+    :lock(name) | :load(name) | :crash(name) | :restart(name) => name
+    :mirror(_, name) | :tap(_, name, _) => name
+    else => none
   }
 }
 
@@ -100,6 +101,15 @@ spec fn Site.is_outcome(self, before: Site, event: Event, answer: Text) -> Bool 
       answer == "ok" and not lock.is_down and every badge: Badge {
         lock.known.all.notices.get(badge) == office.notices.get(badge)
       }
+    }
+    :mirror(source_name, target_name) => {
+      source = before.locks.get(source_name) else return false
+      (some(lock), some(was)) =
+        (@locks.get(target_name), before.locks.get(target_name)) else return false
+      if source.is_down or was.is_down { return answer == "down" and identical(lock, was) }
+      answer == "ok"
+        and not lock.is_down
+        and lock.known.all.is_merge_of(was.known.all, source.known.all)
     }
     :tap(card_name, lock_name, ending) =>
       @is_tap_outcome(before, card_name, lock_name, ending, answer)

@@ -133,6 +133,11 @@ pub fn Site.apply(edit self, event: Event) -> Text {
       edit lock = @locks.get(name) else fail BadEvent.unknown
       if lock.load(@office) { "ok" } else { "down" }
     }
+    :mirror(source_name, target_name) => {
+      source = @locks.get(source_name) else fail BadEvent.unknown
+      edit target = @locks.get(target_name) else fail BadEvent.unknown
+      if target.mirror(source) { "ok" } else { "down" }
+    }
     :tap(card_name, lock_name, ending) => {
       edit card = @cards.get(card_name) else fail BadEvent.unknown
       edit lock = @locks.get(lock_name) else fail BadEvent.unknown
