@@ -20,6 +20,7 @@ type Step =
   | unpin(BadgeId)
   | sync(CardId)
   | load(LockId)
+  | mirror(LockId, LockId)
   | tap(CardId, LockId, TapEnding)
   | crash(LockId)
   | restart(LockId)
@@ -96,6 +97,12 @@ fn Model.take_step(edit self, step: Step) -> (Text, Text) {
       if @locks[lock].is_down { return ("load d{lock}", "down") }
       @locks[lock].rows = merged(@locks[lock].rows, @office)
       ("load d{lock}", "ok")
+    }
+    :mirror(from, to) => {
+      line = "mirror d{from} d{to}"
+      if @locks[from].is_down or @locks[to].is_down { return (line, "down") }
+      @locks[to].rows = merged(@locks[from].rows, @locks[to].rows)
+      (line, "ok")
     }
     :tap(card, lock, ending) => {
       last_word = if ending is :complete { "" } else { ending.name }
@@ -207,15 +214,16 @@ test "every answer and table is the model's" (carry: Carry, steps: List<Step>) {
 // Generated lists are short, and seldom have a card drop a notice that it meets again, or a lock
 // miss an unpin.
 test "a long run agrees with the model" {
-  (carry, has_pins) = (each(1..=4), each(false, true))
+  (carry, has_pins, has_mirrors) = (each(1..=4), each(false, true), each(false, true))
   var rng = random.new(u64(carry))
-  steps = List.filled_by(3000, _ => random_step(edit rng, has_pins))
+  steps = List.filled_by(3000, _ => random_step(edit rng, has_pins, has_mirrors))
   expect_same_as_model(carry, steps)
 }
 
-fn random_step(edit rng: random.Rng, has_pins: Bool) -> Step {
+fn random_step(edit rng: random.Rng, has_pins: Bool, has_mirrors: Bool) -> Step {
   card = rng.below(3)
   lock = rng.below(2)
+  if has_mirrors and rng.below(12) == 0 { return :mirror(lock, rng.below(2)) }
   match rng.below(if has_pins { 29 } else { 21 }) {
     0 => :issue(card, rng.below(5))
     1 => :copy_card(card, rng.below(3))
