@@ -80,3 +80,17 @@ steps += [("sync a", "ok"), ("tap a d0", "open")]
 steps += [("behind b0", f"{COUNT - 1} {' '.join(locks[1:])}")]
 steps += [(f"show {node}", listing(range(COUNT)).replace("=2", "=2*")) for node in ("a", "d0")]
 expect_session(["--carry", "999999999"], steps)
+
+# A new door is mirrored from one with all of those badges, and keeps the one that only it had
+# heard of. This would pass its time limit if each tap after that read the whole table.
+steps = [("lock old", "ok"), ("lock new", "ok"), ("issue guard guard", "grant guard 1")]
+steps += [("revoke b0 1", "raised 2"), ("pin b0", "pinned 2")]
+steps += [(f"revoke b{i} 1", "raised 2") for i in range(1, COUNT - 1)]
+steps += [("load old", "ok"), (f"revoke b{COUNT - 1} 1", "raised 2")]
+steps += [("sync guard", "ok"), ("tap guard new", "open"), ("behind b1", "1 new")]
+steps += [("mirror old new", "ok"), ("mirror new new", "ok"), ("behind b1", "0")]
+steps += [("issue c cy", "grant cy 1")] + [("tap c new", "open")] * COUNT
+steps += [("show c", "b0=2* " + listing(range(COUNT - 63, COUNT)))]
+steps += [("show old", "b0=2* " + listing(range(1, COUNT - 1)))]
+steps += [("show new", "b0=2* " + listing(range(1, COUNT)))]
+expect_session([], steps)
