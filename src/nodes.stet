@@ -301,6 +301,17 @@ pub fn Lock.load(edit self, office: Office) -> Bool {
 // only this lock had heard (R10).
 pub fn Lock.mirror(edit self, source: Lock) -> Bool {
   proved require @known.all.agrees_with(source.known.all)
+  claim result == not (old @is_down or source.is_down)
+  claim if result {
+    @known.all.is_merge_of(old @known.all, source.known.all)
+  } else {
+    identical(self, old self)
+  }
+
+  claim @is_down == old @is_down and @known.carry == old @known.carry
+  claim every office: Office {
+    if (old self).follows(office) and source.follows(office) { @follows(office) }
+  }
 
   if @is_down or source.is_down { return false }
   @known.merge(source.known.all)

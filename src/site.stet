@@ -100,6 +100,9 @@ pub fn Site.apply(edit self, event: Event) -> Text {
     }
   }
 
+  // P10, with the claims above about the other nodes.
+  claim if event is :mirror(_, _) { identical(@office, before.office) }
+
   match event {
     :lock(name) => {
       @check_free(name)
@@ -136,6 +139,7 @@ pub fn Site.apply(edit self, event: Event) -> Text {
     :mirror(source_name, target_name) => {
       source = @locks.get(source_name) else fail BadEvent.unknown
       edit target = @locks.get(target_name) else fail BadEvent.unknown
+      proof nodes.signed_tables_agree(@office, target.known.all, source.known.all)
       if target.mirror(source) { "ok" } else { "down" }
     }
     :tap(card_name, lock_name, ending) => {
