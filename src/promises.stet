@@ -85,3 +85,45 @@ pub fn pinned_notice_shuts_out(
 
   site.visit(visit, lock) != "open" or site.cards[visit.card].grant != revoked
 }
+
+// P9: once a mirror has answered `ok`, its target never opens for a grant that either lock would
+// have denied at that moment.
+pub fn mirror_shuts_out(
+  take site: Site,
+  source: Name,
+  target: Name,
+  refused: Grant,
+  between: [Event],
+  visit: Visit,
+) -> Bool {
+  claim if succeeds { result }
+
+  from = site.locks.get(source) else return true
+  to = site.locks.get(target) else return true
+  if from.known.all.allows(refused) and to.known.all.allows(refused) { return true }
+  if site.apply(:mirror(source, target)) != "ok" { return true }
+  for event in between {
+    invariant site.locks.has(target) and not site.locks[target].known.all.allows(refused)
+
+    _ = site.apply(event)
+  }
+
+  site.visit(visit, target) != "open" or site.cards[visit.card].grant != refused
+}
+
+// R10: a mirror leaves its target with just what the source has for each badge, unless the target
+// had a notice for it and the source had none, or an earlier one.
+pub fn mirror_copies(take site: Site, source: Name, target: Name, badge: Badge) -> Bool {
+  claim if succeeds { result }
+
+  from = site.locks.get(source) else return true
+  to = site.locks.get(target) else return true
+  original = from.known.all.notices.get(badge)
+  if to.known.all.notices.get(badge) is some(own) {
+    theirs = original else return true
+    if own.serial > theirs.serial { return true }
+  }
+
+  site.apply(:mirror(source, target)) != "ok"
+    or site.locks[target].known.all.notices.get(badge) == original
+}
