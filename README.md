@@ -26,12 +26,18 @@ Routine revocations push an urgent one off the cards. `pin ann` keeps Ann's noti
 `behind ann` lists the doors that haven't heard, and `unpin ann` frees its place. Pins get up to P
 of a card's N places, which is half, rounded up. So with `--carry 1`, a pin takes the only place.
 A lock that missed an unpin keeps passing that pin on, where it can displace an older pin that still
-stands, until the unpin reaches it by a card or a load.
+stands, until the unpin reaches it by a card, a load or a mirror.
+
+A door that's fitted late has missed revocations that cards no longer carry. `mirror east west`
+gives west the whole table of east, once, however small `--carry` is. It never makes a door forget:
+if west has a notice that east lacks, or a later one, west keeps it. Otherwise `show west` then
+prints what `show east` does.
 
 A tap or a sync takes time in step with the notices on a card and the pins in the two tables, a load
-with what has changed since that lock's last load, and `behind` with the number of locks. So 300,000
-taps and syncs among 100 locks take about 7 s, or a minute with `--carry 1000`. With pins on the
-cards, they take about twice as long. Each lock has its own table in memory, and 1,000 locks that
+with what has changed since that lock's last load, a mirror with the table that it copies, and
+`behind` with the number of locks. So 300,000 taps and syncs among 100 locks take about 7 s, or a
+minute with `--carry 1000`. With pins on the cards, they take about twice as long. A mirror of a
+million notices takes under a second. Each lock has its own table in memory, and 1,000 locks that
 are each loaded with 10,000 notices take 1 to 1.5 GB.
 
 ## What's proved
@@ -65,8 +71,12 @@ These hold after any run of events, on a site of any size:
 - **`behind` (R9)** finds exactly the locks whose generation is below the office's, each once and in
   order, and changes nothing.
 - **A load** leaves a running lock with exactly the office's table.
-- **A lock that's down (R7)** answers `down` to a tap or a load, which then changes nothing. A crash
-  or a restart keeps its table.
+- **A mirror between running locks (R10)** leaves the second with exactly the merge of their tables.
+  For each badge that's just what the first has, serial and pin included, unless the second had a
+  notice and the first had none, or an earlier one. The second never again opens for a grant that
+  either would have denied (P9). No card, no other lock and nothing at the office changes (P10).
+- **A lock that's down (R7)** answers `down` to a tap, a load or a mirror to or from it, which then
+  changes nothing. A crash or a restart keeps its table.
 - **Every event** but `show` and `behind` gives the spec's answer, word for word, and no event
   changes a node that it isn't about. An event is `unknown` or `exists` exactly when the spec says
   so, and then it changes nothing.
@@ -87,7 +97,8 @@ Nothing is proved about time or memory, so a large enough site can still run out
 - How `show` writes a table, and how `behind` writes its count and names. That they pick the right
   table and the right locks is proved.
 - Speed, and so that a tap, a sync or a load needn't read a whole table. test/large.py runs a
-  million events with the default `--carry`, and nearly as many again with pins.
+  million events with the default `--carry`, nearly as many again with pins, and a mirror of 100,000
+  notices.
 
 Generated runs also test P4 and P5, and compare every answer and table with a plain model of the
 spec, which shares nothing with the code or its claims.
@@ -102,5 +113,5 @@ spec, which shares nothing with the code or its claims.
 | events.stet | Reading a line as an event |
 | site.stet | The nodes by name, and each event's answer |
 | outcomes.stet | For the proofs: what each event has to do, in terms of whole tables |
-| promises.stet | For the proofs: P5, P6 and other promises about runs of events |
+| promises.stet | For the proofs: P5, P6, P9 and other promises about runs of events |
 | main.stet | Arguments, streams and exit codes |
