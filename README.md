@@ -42,6 +42,11 @@ are each loaded with 10,000 notices take 1 to 1.5 GB.
 
 ## What's proved
 
+A card's *grant* is for one *generation* of a badge, and a revoke raises the badge's generation. The
+office records each revoke, pin and unpin in a *notice*, and a later notice has a higher *serial*. A
+*table* is the notices that a card, a lock or the office holds. Labels such as P1 and R4 are
+SPEC.md's.
+
 - **Merge (P1)** gives exactly the badges in either table, each at the greater generation. The
   result refuses a grant exactly when either table did.
 - **Decide (P2)** allows a grant exactly when its generation is at least the table's.
@@ -58,23 +63,25 @@ These hold after any run of events, on a site of any size:
   and leaves it pinned or not as it was. Any other revoke changes nothing.
 - **Pin and unpin (R8, P8)** replace that badge's notice alone, with the next serial, or else change
   nothing. They never change a generation at the office, which never has more than P pins.
-- **No replay undoes a pin or an unpin (R2).** A lock never goes back to an earlier notice.
+- **No replay undoes a pin or an unpin that a lock has learned (R2).** A lock never goes back to an
+  earlier notice. But a card can, once it has dropped the later one, and an old card can bring a pin
+  to a lock that hasn't heard of the unpin.
 - **A tap on a running lock (R5, R6)** merges in all that the card carried, even with `lost` or
   `crash`. With `crash` the lock goes down. Otherwise it opens exactly when both its table and the
   card's allow the grant. With `lost` or `crash`, the card is unchanged.
-- **A sync, or a tap that finishes (R4),** leaves the card with exactly this much of the merge of
-  its table and the other's whole table: the P pinned notices of highest serial, or all if there are
-  fewer, and then the highest serials among the rest, up to N in all. So it has the latest N − P,
-  however many pins there are (P7).
+- **A sync, or a tap that finishes (R4),** merges the office's or the lock's whole table into the
+  card. The card keeps the latest pinned notices, up to P, and then the latest of the rest, up to N
+  in all. So pins never crowd out the latest N − P (P7).
 - **A card that has just synced carries all of the office's pins (P6).** A running lock that it taps
-  next never again opens for a grant that they revoke, however that tap ends.
+  next never again opens for a grant that they revoke, however that tap ends. That covers only the
+  first lock: if it missed an unpin, its old pin can push a standing one off the card.
 - **`behind` (R9)** finds exactly the locks whose generation is below the office's, each once and in
   order, and changes nothing.
 - **A load** leaves a running lock with exactly the office's table.
 - **A mirror between running locks (R10)** leaves the second with exactly the merge of their tables.
-  For each badge that's just what the first has, serial and pin included, unless the second had a
-  notice and the first had none, or an earlier one. The second never again opens for a grant that
-  either would have denied (P9). No card, no other lock and nothing at the office changes (P10).
+  That's a copy of the first's, except that the second keeps any notice that's later, or that only
+  it had. The second never again opens for a grant that either would have denied (P9). No card, no
+  other lock and nothing at the office changes (P10).
 - **A lock that's down (R7)** answers `down` to a tap, a load or a mirror to or from it, which then
   changes nothing. A crash or a restart keeps its table.
 - **Every event** but `show` and `behind` gives the spec's answer, word for word, and no event
@@ -84,8 +91,9 @@ These hold after any run of events, on a site of any size:
 Those proofs start from an event that has been read, and end at the text of its answer. Two more are
 about the whole command:
 
-- **Lost answers are reported.** However the events end, it asks the system whether all the answers
-  were written, and exits with 101 if they weren't.
+- **Answers that couldn't be written are reported.** When the run ends, even at a bad event, it asks
+  the system whether all that it printed was written, and exits with 101 if not. A closed pipe or a
+  signal ends it before that check.
 - **No input makes its own code panic,** short of 2^63 lines.
 
 Nothing is proved about time or memory, so a large enough site can still run out of memory.
@@ -94,6 +102,8 @@ Nothing is proved about time or memory, so a large enough site can still run out
 
 - Reading a line as an event, and so which lines are `malformed`.
 - Reading `--carry`, counting lines, printing the answers and errors, and the other exit codes.
+- That every line of input gets read. A file that grows during the run is read only up to the size
+  that it had at the start, with no warning.
 - How `show` writes a table, and how `behind` writes its count and names. That they pick the right
   table and the right locks is proved.
 - Speed, and so that a tap, a sync or a load needn't read a whole table. test/large.py runs a
