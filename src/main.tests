@@ -281,6 +281,31 @@ test "a card takes a lock's latest pins, and an unpin brings an older one back" 
   ])
 }
 
+test "an undone pin doesn't push a standing one off a card" with scenarios {
+  expect_session("--carry 3", [
+    ("lock a", "ok"),
+    ("lock b", "ok"),
+    ("issue s ann", "grant ann 1"),
+    ("issue g guard", "grant guard 1"),
+    ("revoke ann 1", "raised 2"),
+    ("pin ann", "pinned 2"),
+    ("revoke bob 1", "raised 2"),
+    ("pin bob", "pinned 2"),
+    ("load a", "ok"),
+    ("unpin bob", "unpinned 2"),
+    ("revoke cy 1", "raised 2"),
+    ("pin cy", "pinned 2"),
+    ("revoke x 1", "raised 2"),
+    ("revoke y 1", "raised 2"),
+    ("sync g", "ok"),
+    ("tap g a", "open"),
+    ("tap g b", "open"),
+    ("tap s b", "deny"),
+    ("show g", "ann=2* cy=2* y=2"),
+    ("show a", "ann=2* bob=2 cy=2* y=2"),
+  ])
+}
+
 test "64 leavers don't bury a pinned notice, and 32 pins leave room for 32 of them" with scenarios {
   var input = "issue c cy\n", kept = List<Text>()
   for badge in 100..133 { input.add("revoke {badge} 1\npin {badge}\n") }
