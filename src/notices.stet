@@ -199,7 +199,7 @@ pub proof fn pins_leave_room(kept: Table, whole: Table, carry: Size, badge: Badg
   }
 }
 
-pub spec fn Table.is_pinned(self, badge: Badge) -> Bool {
+pub fn Table.is_pinned(self, badge: Badge) -> Bool {
   @notices.get(badge) is some(notice) and notice.is_pinned
 }
 

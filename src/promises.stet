@@ -86,6 +86,31 @@ pub fn pinned_notice_shuts_out(
   site.visit(visit, lock) != "open" or site.cards[visit.card].grant != revoked
 }
 
+// P11: a card that synced while a badge was pinned carries that badge's notice, or a later one,
+// whatever happens, until the office unpins it.
+pub fn pinned_notice_stays_on_card(
+  take site: Site,
+  courier: Name,
+  badge: Badge,
+  between: [Event],
+) -> Bool {
+  claim if succeeds { result }
+
+  if not site.office.known.all.is_pinned(badge) { return true }
+  generation = site.office.known.all.generation(badge)
+  _ = site.apply(:sync(courier))
+  for event in between {
+    invariant site.cards.has(courier) and site.cards[courier].carried.is_pinned(badge)
+    invariant site.cards[courier].carried.generation(badge) >= generation
+
+    if event == :unpin(badge) { return true }
+    _ = site.apply(event)
+  }
+
+  carried = site.cards[courier].carried
+  carried.is_pinned(badge) and carried.generation(badge) >= generation
+}
+
 // P9: once a mirror has answered `ok`, its target never opens for a grant that either lock would
 // have denied at that moment.
 pub fn mirror_shuts_out(
