@@ -306,6 +306,28 @@ test "an undone pin doesn't push a standing one off a card" with scenarios {
   ])
 }
 
+test "an undone pin doesn't hold up a later revocation" with scenarios {
+  expect_session("--carry 1", [
+    ("lock a", "ok"),
+    ("lock b", "ok"),
+    ("issue g guard", "grant guard 1"),
+    ("issue s bob", "grant bob 1"),
+    ("revoke ann 1", "raised 2"),
+    ("pin ann", "pinned 2"),
+    ("load a", "ok"),
+    ("unpin ann", "unpinned 2"),
+    ("revoke bob 1", "raised 2"),
+    ("sync g", "ok"),
+    ("tap g a", "open"),
+    ("tap g b", "open"),
+    ("tap s b", "deny"),
+    ("show g", "bob=2"),
+    ("show a", "ann=2 bob=2"),
+    ("issue t ann", "grant ann 2"),
+    ("behind ann", "1 b"),
+  ])
+}
+
 test "64 leavers don't bury a pinned notice, and 32 pins leave room for 32 of them" with scenarios {
   var input = "issue c cy\n", kept = List<Text>()
   for badge in 100..133 { input.add("revoke {badge} 1\npin {badge}\n") }

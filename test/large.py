@@ -71,6 +71,17 @@ steps += [("show guard", "b0=2* " + listing(range(COUNT - 63, COUNT)))]
 steps += [(f"show {node}", "b0=2* " + listing(range(1, COUNT))) for node in ("loaded", "tapped")]
 expect_session([], steps)
 
+# A door hears of every pin, and later revocations bury every unpin. This would pass its time limit
+# if those pins piled up at the door, for each tap to read.
+steps = [("lock d", "ok"), ("issue guard guard", "grant guard 1")]
+round_trip = [("sync guard", "ok"), ("tap guard d", "open")]
+for i in range(0, COUNT * 3, 3):
+    steps += [(f"revoke b{i} 1", "raised 2"), (f"pin b{i}", "pinned 2"), *round_trip]
+    steps += [(f"unpin b{i}", "unpinned 2")]
+    steps += [(f"revoke b{i + 1} 1", "raised 2"), (f"revoke b{i + 2} 1", "raised 2"), *round_trip]
+steps += [("show d", listing(range(COUNT * 3)))]
+expect_session(["--carry", "2"], steps)
+
 # The largest card has room for all of those badges as pins, and as many locks are behind.
 locks = sorted(f"d{i}" for i in range(COUNT))
 steps = [(f"lock {lock}", "ok") for lock in reversed(locks)] + [("issue a ann", "grant ann 1")]
