@@ -25,6 +25,10 @@ pub type Site {
   claim @office.known.carry == @carry and every _, lock in @locks { lock.known.carry == @carry }
   claim every _, card in @cards { card.carried.notices.size <= @carry }
 
+  // P12: pins never pile up, whatever is missed, replayed or mirrored.
+  claim every _, lock in @locks { lock.known.all.pin_count() <= pin_limit(@carry) }
+  claim every _, card in @cards { card.carried.pin_count() <= pin_limit(@carry) }
+
   // P4: a lock's generations never pass the office's,
   claim every _, lock in @locks {
     every badge: Badge {

@@ -240,7 +240,26 @@ fn random_step(edit rng: random.Rng, has_pins: Bool, has_mirrors: Bool) -> Step 
   }
 }
 
-// In the next two tests, the model only writes the lines.
+// In the next three tests, the model only writes the lines.
+test "no door, however stale, changes a card that has the office's latest news" {
+  carry = each(1..=4)
+  var (site, model) = start(carry)
+  var rng = random.new(u64(carry))
+  for _ in 0..1000 {
+    step = random_step(edit rng, has_pins: true, has_mirrors: true)
+    _ = site.answer(model.take_step(step).0)
+
+    var round = copy site
+    _ = round.answer("sync c0")
+    synced = round.answer("show c0")
+    for lock in ["d0", "d1"] {
+      _ = round.answer("restart {lock}")
+      _ = round.answer("tap c0 {lock}")
+      expect round.answer("show c0") == synced
+    }
+  }
+}
+
 test "P4: a lock's generations never fall, or pass the office's" (carry: Carry, steps: List<Step>) {
   var (site, model) = start(carry)
   for step in steps {
