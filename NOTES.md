@@ -1,20 +1,14 @@
 # Notes
 
 ## Open questions about the spec
-- **Should `mirror L M` ever take a notice away from M?** The ticket says that `show M` then prints
-  what `show L` does, even if M is in service. But if M has heard something that L hasn't, an exact
-  copy would make M forget it, and open for a card that it has denied. That breaks rules 1 and 3
-  below. Going back past a pin or an unpin would also let an old card undo it (rule 13). The ticket
-  doesn't lift those rules, so a mirror merges (R10): M keeps its later notices, and only then does
-  `show M` differ from `show L`. With `ann=2` at east and `bob=2` at west, `mirror east west` leaves
-  west with `ann=2 bob=2`. An exact copy there would need exceptions to P4 and P5.
+None.
 
 ## Rules that must always hold
 1. A lock never forgets a revocation that it has learned, whatever is replayed, lost, crashed or
    mirrored, and never knows of one that the office didn't make (P1, P4).
 2. A door opens exactly when the card's grant is at least as new as what the lock knows (P2).
 3. Once a lock has denied a grant, it never opens for that grant again (P5).
-4. A card holds at most N notices. It keeps the latest P pinned ones in its merge, and then the
+4. A card holds at most N notices. It keeps the pinned ones in its merge, and then the
    latest of the rest, so pins never crowd out the latest N − P (P3, R4).
 5. A lock that's down keeps its table, learns nothing, teaches nothing and opens for nobody (R7).
 6. A bad event changes nothing and stops the run, and the earlier answers stand.
@@ -30,6 +24,10 @@
 14. Once `mirror L M` has answered `ok`, M denies every grant that L would have denied at that
     moment (P9).
 15. A mirror changes no card, no lock other than M, and nothing at the office (P10).
+16. A card that synced while a badge was pinned carries that badge's notice, through any taps and
+    syncs, until the office unpins it (P11).
+17. No lock or card ever holds more than P pinned notices, or goes back to an earlier pin list,
+    whatever is replayed or mirrored (P12).
 
 ## Other rules that a user would notice
 - The arguments are either none, or `--carry` and a number written as in an event. Anything else is
@@ -45,6 +43,6 @@
   So if it's still being written, later events get no answer, and a half-written last line counts
   as a whole one. If it's cut short during the run, the exit is 1. A pipe is read to its end.
 - The sizes in README.md are as large as a site and `--carry` have to run well. Time grows with the
-  notices on a card, even for a tap that brings no news, and memory with locks times badges.
+  notices on a card, even for a tap that brings no news.
 - `revoke B 999999999` can raise a badge to generation 1000000000. No event can name that one, so
   its cards can never be revoked.
