@@ -1,25 +1,21 @@
 // The table of a lock or the office, which keeps every badge (R4).
 //
-// A card keeps only pinned notices and the latest ones, so an archive keeps those apart, and a tap
-// or a sync costs the same however many other badges there are. That gives the card what the whole
-// table would, because the office gives a badge's later notice a higher serial: a notice that has
-// dropped out of the latest N can never be among them again. But an unpin can bring an older pin
-// back among the latest P, so all the pins are kept apart.
+// A card keeps only the notices on the pin list and the latest ones, so an archive keeps the latest
+// apart, and a tap or a sync costs the same however many other badges there are. That gives the
+// card what the whole table would, because the office gives a badge's later notice a higher serial:
+// a notice that has dropped out of the latest N can never be among them again.
 import ./notices { Badge, Notice, Serial, Table, newest, pin_limit }
 
 pub type Archive {
   pub readonly carry: Size,  // How many notices a card holds.
   pub readonly all: Table = Table.new(),
-  pub readonly pinned: Table = Table.new(),
   recent: Table = Table.new(),
   last_trim: ProofOnly<Table> = proof_only(Table.new()),  // `recent`, as its last trim left it.
 }
-  // `pinned` is exactly the pinned part of `all`.
-  claim every badge: Badge {
-    @pinned.notices.get(badge) == if @all.is_pinned(badge) { @all.notices.get(badge) } else { none }
-  }
+  claim @all.backs_its_pins()
 
-  claim @pinned.notices.size == @all.pin_count()
+  // Only `all` has a pin list.
+  claim @recent.pins.serial == 0
 
   // A replayed card brings no stale notice into `recent`.
   claim every badge, notice in @recent.notices { @all.notices.get(badge) == notice }
@@ -53,19 +49,23 @@ pub fn Archive.learn(edit self, badge: Badge, notice: Notice) {
     other == badge or @all.notices.get(other) == (old @all).notices.get(other)
   }
 
-  claim @all.pin_count()
-    <= (old @all).pin_count() + Int(notice.is_pinned and not (old @all).is_pinned(badge))
+  claim identical(@all.pins, old @all.pins)
 
   if not @all.learn(badge, notice) { return }
   @recent.learn(badge, notice)
-  if notice.is_pinned { @pinned.learn(badge, notice) } else { @pinned.forget(badge) }
 
   // Otherwise the next tap or sync would have to sort all that had been loaded or revoked.
   if @recent.notices.size > 2 * @carry { @trim_recent() }
 }
 
+pub fn Archive.set_pin(edit self, badge: Badge, is_pinned: Bool, serial: Serial) {
+  proved require @all.notices.has(badge)
+
+  @all.set_pin(badge, is_pinned, serial)
+}
+
 fn Archive.trim_recent(edit self) {
-  claim identical(@all, old @all) and identical(@pinned, old @pinned) and @carry == old @carry
+  claim identical(@all, old @all) and @carry == old @carry
   claim every badge, notice in @all.notices {
     @recent.notices.has(badge) or @recent.crowds_out(notice.serial, @carry)
   }
@@ -82,7 +82,7 @@ fn Archive.trim_recent(edit self) {
 }
 
 pub fn Archive.merge(edit self, source: Table) {
-  proved require @all.agrees_with(source)
+  proved require @all.agrees_with(source) and source.backs_its_pins()
   claim @all.is_merge_of(old @all, source) and @carry == old @carry
 
   for badge, notice in source.notices {
@@ -97,82 +97,25 @@ pub fn Archive.merge(edit self, source: Table) {
 
     @learn(badge, notice)
   }
+
+  @all.learn_pins(source)
 }
 
-// Merges this table into a card's, which then keeps its latest pins, and the latest of the rest
+// Merges this table into a card's, which then keeps its pinned notices, and the latest of the rest
 // (R4).
 pub fn Archive.write_to(edit self, edit carried: Table) {
-  proved require @all.covers(carried)
+  proved require @all.covers(carried) and @all.pin_count() <= pin_limit(@carry)
   claim carried.is_kept_of(@all, @carry)
-  claim if @all.pin_count() <= pin_limit(@carry) { carried.has_pins_of(@all) }
   claim identical(@all, old @all) and @carry == old @carry
 
   @trim_recent()
-
-  // The pins come from this table and not the card, which may hold one that has been undone.
-  var pins = Table.new()
-  pins.merge(@pinned)
-  prove pins.notices.size <= @all.pin_count() and pins.has_pins_of(@all)
-  pins.trim(pin_limit(@carry))
-  prove pins.is_latest_pins_of(@all, pin_limit(@carry))
-  prove if @all.pin_count() <= pin_limit(@carry) { pins.has_pins_of(@all) }
-
   carried.merge(@recent)
-  prove @all.covers(carried)
-  prove every badge, notice in @recent.notices { carried.notices.get(badge) == notice }
-  spec merged = carried
-  for badge, _ in pins.notices {
-    invariant every other: Badge {
-      carried.notices.get(other)
-        == if pins.notices.has(other) and not _rest.has(other) {
-          none
-        } else {
-          merged.notices.get(other)
-        }
-    }
+  carried.learn_pins(@all)
 
-    carried.forget(badge)
-  }
-
-  spec offered = carried
-  places = @carry - pins.notices.size
-  carried.trim(places)
-  proof trim_keeps_the_latest_rest(@all, @recent, pins, offered, carried, places)
-  spec rest = carried
-  carried.merge(pins)
-  prove carried.is_merge_of(rest, pins)
-}
-
-// Whatever else the whole table would have added to a card, the trim would have dropped.
-proof fn trim_keeps_the_latest_rest(
-  whole: Table,
-  recent: Table,
-  pins: Table,
-  before: Table,
-  after: Table,
-  places: Size,
-) {
-  require after.is_trim_of(before, places), whole.covers(before)
-  require every badge, _ in pins.notices { not before.notices.has(badge) }
-  require every badge, notice in recent.notices {
-    whole.notices.get(badge) == notice
-      and (pins.notices.has(badge) or before.notices.get(badge) == notice)
-  }
-
-  require every badge, notice in whole.notices {
-    recent.notices.has(badge) or recent.crowds_out(notice.serial, places + pins.notices.size)
-  }
-
-  claim after.is_latest_rest_of(whole, pins, places)
-
-  prove every badge, notice in whole.notices {
-    if not recent.notices.has(badge) { after.crowds_out(notice.serial, places) }
-  } by {
-    trim_still_crowds_out(before, after, recent, pins.notices.keys(), notice.serial, places)
-  }
-
-  // A stale notice is earlier than one that's crowded out, so the trim has dropped it.
-  prove every badge, notice in after.notices { whole.notices.get(badge) == notice }
+  // The pinned notices are set aside, so that the trim can't drop them.
+  for badge in @all.pins.badges { carried.forget(badge) }
+  carried.trim(@carry - @all.pin_count())
+  for badge in @all.pins.badges { carried.learn(badge, @all.notices[badge]) }
 }
 
 // If a table and `spared` have a whole card of notices from `serial` on, a trim of that table to

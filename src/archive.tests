@@ -1,10 +1,12 @@
-// A tap or a sync reads all of `recent` and `pinned`, so this is what keeps each of them quick.
+// A tap or a sync reads all of `recent` and the pin list, so this is what keeps each of them quick.
 test "what's kept apart doesn't grow with the other notices, or with pins that were undone" {
   var archive = Archive.new(3)
   for id in 1..=100 {
-    archive.learn("b{id}", Notice { generation: 2, serial: 2 * id, is_pinned: true })
-    expect archive.pinned.listing() == "b{id}=2*"
+    archive.learn("b{id}", Notice { generation: 2, serial: 2 * id })
+    archive.set_pin("b{id}", true, 2 * id)
+    expect archive.all.pins.badges.keys() == ["b{id}"]
     archive.learn("b{id}", Notice { generation: 2, serial: 2 * id + 1 })
+    archive.set_pin("b{id}", false, 2 * id + 1)
     expect archive.recent.notices.size <= 6
   }
 

@@ -156,7 +156,7 @@ test "a replayed card doesn't undo an unpin" with scenarios {
   ])
 }
 
-test "a lock that missed an unpin keeps the pin until it's loaded" with scenarios {
+test "a lock that missed an unpin learns of it from a card's pin list" with scenarios {
   expect_session("--carry 2", [
     ("lock d", "ok"),
     ("issue g guard", "grant guard 1"),
@@ -171,7 +171,7 @@ test "a lock that missed an unpin keeps the pin until it's loaded" with scenario
     ("sync g", "ok"),
     ("show g", "bob=2* cy=2"),
     ("tap g d", "open"),
-    ("show d", "ann=2* bob=2* cy=2"),
+    ("show d", "ann=2 bob=2* cy=2"),
     ("show g", "bob=2* cy=2"),
     ("load d", "ok"),
     ("show d", "ann=2 bob=2* cy=2"),
@@ -258,7 +258,7 @@ test "a lock that lacks only a pin isn't behind" with scenarios {
   ])
 }
 
-test "a card takes a lock's latest pins, and an unpin brings an older one back" with scenarios {
+test "a later unpin doesn't bring back a pin that was undone" with scenarios {
   expect_session("--carry 2", [
     ("lock d", "ok"),
     ("issue g guard", "grant guard 1"),
@@ -271,13 +271,13 @@ test "a card takes a lock's latest pins, and an unpin brings an older one back" 
     ("revoke cy 1", "raised 2"),
     ("sync g", "ok"),
     ("tap g d", "open"),
-    ("show d", "ann=2* bob=2* cy=2"),
+    ("show d", "ann=2 bob=2* cy=2"),
     ("show g", "bob=2* cy=2"),
     ("unpin bob", "unpinned 2"),
     ("revoke dee 1", "raised 2"),
     ("sync g", "ok"),
     ("tap g d", "open"),
-    ("show g", "ann=2* dee=2"),
+    ("show g", "bob=2 dee=2"),
   ])
 }
 

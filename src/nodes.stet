@@ -1,10 +1,11 @@
 // The office, cards and locks, and what passes between them.
 import ./archive { Archive }
 import ./events { TapEnding }
-import ./notices { Badge, Generation, Grant, Notice, Table, pin_limit }
+import ./notices { Badge, Generation, Grant, Notice, PinList, Table, pin_limit }
 
-// Why the office signed a notice. A revoke raises the badge, and a pin or an unpin doesn't.
-data Signing { badge: Badge, is_raise: Bool, is_pinned: Bool }
+// Why the office signed a notice. A revoke raises the badge, and the others make a later pin list.
+pub type Reason = revoke | pin | unpin
+data Signing { badge: Badge, reason: Reason }
 
 pub type Office {
   pub readonly known: Archive,
@@ -17,23 +18,49 @@ pub type Office {
     @known.all.notices.has(signing.badge) and @known.all.notices[signing.badge].serial > at
   }
 
+  // Its pin list is the last that it made.
+  claim is_made(@log, @known.all.pins.value)
+    and only_revokes(@log, @known.all.pins.serial, @log.size)
+
   // All of its pins fit on a card.
   claim @known.all.pin_count() <= pin_limit(@known.carry)
 
 spec fn raises(log: [Signing], badge: Badge) -> Int {
-  log.count(signing => signing.badge == badge and signing.is_raise)
+  log.count(signing => signing.badge == badge and signing.reason is :revoke)
 }
 
 // Whether an office with this log signed the notice along the way.
 spec fn is_signed(log: [Signing], badge: Badge, notice: Notice) -> Bool {
   notice.serial <= log.size
     and log[notice.serial - 1].badge == badge
-    and log[notice.serial - 1].is_pinned == notice.is_pinned
     and notice.generation == 1 + raises(log[..notice.serial], badge)
 }
 
+// Whether the log's last pin or unpin of this badge is a pin.
+spec fn leaves_pinned(log: [Signing], badge: Badge) -> Bool {
+  last = log.last() else return false
+  if last.badge == badge and last.reason is not :revoke { return last.reason is :pin }
+  leaves_pinned(log[..log.size - 1], badge)
+}
+
+// Whether an office with this log had the pin list along the way.
+spec fn is_made(log: [Signing], pins: PinList) -> Bool {
+  pins.serial <= log.size
+    and (pins.serial == 0 or log[pins.serial - 1].reason is not :revoke)
+    and every badge: Badge {
+      pins.badges.has(badge) == leaves_pinned(log[..pins.serial], badge)
+    }
+}
+
+// Whether the office made no pin list after the first serial, up to the second.
+spec fn only_revokes(log: [Signing], after: Int, up_to: Int) -> Bool {
+  every at, signing in log { at < after or at >= up_to or signing.reason is :revoke }
+}
+
 pub spec fn Office.has_signed(self, held: Table) -> Bool {
-  every badge, notice in held.notices { is_signed(@log, badge, notice) }
+  is_made(@log, held.pins.value)
+    and held.backs_its_pins()
+    and every badge, notice in held.notices { is_signed(@log, badge, notice) }
 }
 
 // A badge's generation never falls as its serial rises.
@@ -109,37 +136,37 @@ pub fn Office.issue(self, badge: Badge) -> Card {
   Card { grant: Grant { badge, generation: @known.all.generation(badge) }, carried: Table.new() }
 }
 
-// Whether this is `before` with one new notice, as described and with the next serial.
-pub spec fn Office.has_added(
-  self,
-  before: Office,
-  badge: Badge,
-  is_raise: Bool,
-  is_pinned: Bool,
-) -> Bool {
-  notice = @known.all.notices.get(badge) else return false
-  @log == before.log + [Signing { badge, is_raise, is_pinned }]
-    and notice.generation == before.known.all.generation(badge) + Int(is_raise)
+// Whether this is `before` with one new notice, which has the next serial, and with the pin list
+// that's due.
+pub spec fn Office.has_added(self, before: Office, badge: Badge, reason: Reason) -> Bool {
+  (now, was) = (@known.all, before.known.all)
+  notice = now.notices.get(badge) else return false
+  @log == before.log + [Signing { badge, reason }]
+    and notice.generation == was.generation(badge) + Int(reason is :revoke)
     and notice.serial == before.log.size + 1
-    and notice.is_pinned == is_pinned
+    and (if reason is :revoke {
+      now.pins == was.pins
+    } else {
+      now.pins.serial == notice.serial and now.is_pinned(badge) == (reason is :pin)
+    })
     and every other: Badge {
-      other == badge or @known.all.notices.get(other) == before.known.all.notices.get(other)
+      other == badge
+        or (now.notices.get(other) == was.notices.get(other)
+          and now.is_pinned(other) == was.is_pinned(other))
     }
 }
 
-fn Office.sign(edit self, badge: Badge, is_raise: Bool, is_pinned: Bool) {
-  proved require if is_pinned and not @known.all.is_pinned(badge) {
-    @known.all.pin_count() < pin_limit(@known.carry)
-  }
-
-  claim @has_added(old self, badge, is_raise, is_pinned) and @known.carry == old @known.carry
+fn Office.sign(edit self, badge: Badge, reason: Reason) {
+  proved require reason is not :pin or @known.all.pin_count() < pin_limit(@known.carry)
+  claim @has_added(old self, badge, reason) and @known.carry == old @known.carry
   claim every lock: Lock {
     if lock.follows(old self) { lock.follows(self) }
   }
 
-  generation = @known.all.generation(badge) + Int(is_raise)
-  @log.push(Signing { badge, is_raise, is_pinned })
-  @known.learn(badge, Notice { generation, serial: @log.size, is_pinned })
+  generation = @known.all.generation(badge) + Int(reason is :revoke)
+  @log.push(Signing { badge, reason })
+  @known.learn(badge, Notice { generation, serial: @log.size })
+  if reason is not :revoke { @known.set_pin(badge, reason is :pin, @log.size) }
 }
 
 // R3
@@ -152,7 +179,7 @@ pub fn Office.revoke(edit self, badge: Badge, generation: Generation) -> Revocat
   }
 
   claim if result is :raised(_) {
-    @has_added(old self, badge, is_raise: true, is_pinned: before.is_pinned(badge))
+    @has_added(old self, badge, :revoke)
   } else {
     identical(self, old self)
   }
@@ -174,7 +201,7 @@ pub fn Office.revoke(edit self, badge: Badge, generation: Generation) -> Revocat
   if generation < current { return :already(current) }
   if generation > current { return :future(current) }
 
-  @sign(badge, is_raise: true, is_pinned: @known.pinned.notices.has(badge))
+  @sign(badge, :revoke)
   :raised(current + 1)
 }
 
@@ -197,7 +224,7 @@ pub fn Office.set_pin(edit self, badge: Badge, is_pinned: Bool) -> Pinning {
   }
 
   claim if result is :changed(_) {
-    @has_added(old self, badge, is_raise: false, is_pinned: is_pinned)
+    @has_added(old self, badge, if is_pinned { :pin } else { :unpin })
   } else {
     identical(self, old self)
   }
@@ -211,10 +238,10 @@ pub fn Office.set_pin(edit self, badge: Badge, is_pinned: Bool) -> Pinning {
   claim every other: Badge { @known.all.generation(other) == before.generation(other) }
 
   notice = @known.all.notices.get(badge) else return :no_notice
-  if notice.is_pinned == is_pinned { return :already(notice.generation) }
-  if is_pinned and @known.pinned.notices.size >= pin_limit(@known.carry) { return :full }
+  if @known.all.is_pinned(badge) == is_pinned { return :already(notice.generation) }
+  if is_pinned and @known.all.pin_count() >= pin_limit(@known.carry) { return :full }
 
-  @sign(badge, is_raise: false, is_pinned: is_pinned)
+  @sign(badge, if is_pinned { :pin } else { :unpin })
   :changed(notice.generation)
 }
 
@@ -254,6 +281,7 @@ pub fn Lock.restart(edit self) {
 pub spec fn Lock.follows(self, office: Office) -> Bool {
   office.has_signed(@known.all)
     and @loaded_serial <= office.log.size
+    and only_revokes(office.log, @known.all.pins.serial, @loaded_serial)
     and every badge, notice in office.known.all.notices {
       notice.serial > @loaded_serial or @known.all.notices.get(badge) == notice
     }
@@ -265,7 +293,7 @@ pub fn Lock.load(edit self, office: Office) -> Bool {
   claim @follows(office)
   claim result == not old @is_down
   claim if result {
-    every badge: Badge {
+    @known.all.pins == office.known.all.pins and every badge: Badge {
       @known.all.notices.get(badge) == office.known.all.notices.get(badge)
     }
   }
@@ -287,6 +315,13 @@ pub fn Lock.load(edit self, office: Office) -> Bool {
       }
 
       @known.learn(signing.badge, office.known.all.notices[signing.badge])
+
+      // The lock's pin list catches up a change at a time. If it shared the office's, the office's
+      // next pin would have to copy the whole list.
+      serial = @loaded_serial + at + 1
+      if signing.reason is not :revoke and serial > @known.all.pins.serial {
+        @known.set_pin(signing.badge, signing.reason is :pin, serial)
+      }
     }
   } else {
     // The lock knows nothing that the office doesn't, and a copy of the whole table is quicker.
@@ -320,7 +355,8 @@ pub fn Lock.mirror(edit self, source: Lock) -> Bool {
 
 // R5 to R7
 pub fn Lock.tap(edit self, edit card: Card, ending: TapEnding) -> Verdict {
-  proved require @known.all.agrees_with(card.carried)
+  proved require @known.all.agrees_with(card.carried) and card.carried.backs_its_pins()
+  proved require max(@known.all.pin_count(), card.carried.pin_count()) <= pin_limit(@known.carry)
   claim (result is :down) == (old @is_down or ending is :crash)
   claim if result is not :down {
     (result is :open)

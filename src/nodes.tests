@@ -20,11 +20,13 @@ test "a pin or an unpin uses a serial only if it changes the notice" {
   expect office.set_pin("cy", each(true, false)) == :no_notice
   expect office.set_pin("ann", false) == :already(2)
   expect office.set_pin("ann", true) == :changed(2)
-  expect office.known.all.notices["ann"] == Notice { generation: 2, serial: 3, is_pinned: true }
+  expect office.known.all.notices["ann"] == Notice { generation: 2, serial: 3 }
+  expect office.known.all.pins.value == PinList { serial: 3, badges: Set.of(["ann"]) }
   expect office.set_pin("ann", true) == :already(2)
   expect office.set_pin("bob", true) == :full
   expect office.set_pin("ann", false) == :changed(2)
   expect office.known.all.notices["ann"] == Notice { generation: 2, serial: 4 }
+  expect office.known.all.pins.value == PinList { serial: 4 }
 }
 
 test "a card carries the latest notices, and a load brings the rest" {

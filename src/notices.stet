@@ -6,18 +6,30 @@ pub type Generation = Int where it >= 1
 pub type Serial = Int where it >= 1
 
 // A notice's badge is its key in a table.
-pub data Notice { generation: Generation, serial: Serial, is_pinned: Bool = false }
+pub data Notice { generation: Generation, serial: Serial }
 pub data Grant { badge: Badge, generation: Generation }
 
-pub type Table { pub readonly notices: Map<Badge, Notice> = Map() }
+// The office's pinned badges, as the pin or unpin with this serial left them (R8). The empty list
+// that the office began with has serial 0.
+pub data PinList { serial: Size = 0, badges: Set<Badge> = Set() }
+
+pub type Table {
+  pub readonly notices: Map<Badge, Notice> = Map(),
+  pub readonly pins: Frozen<PinList> = Frozen.of(PinList {}),  // Shared, to pass on cheaply.
+}
 
 pub spec fn Notice.is_no_later_than(self, other: Notice) -> Bool {
   self == other or (@generation <= other.generation and @serial < other.serial)
 }
 
-// Whether generations and serials put each badge's two notices in the same order.
+pub spec fn PinList.is_no_later_than(self, other: PinList) -> Bool {
+  self == other or @serial < other.serial
+}
+
+// Whether generations and serials put each badge's two notices in the same order, and serials tell
+// the two pin lists apart.
 pub spec fn Table.agrees_with(self, other: Table) -> Bool {
-  every badge, ours in @notices {
+  (@pins.serial != other.pins.serial or @pins == other.pins) and every badge, ours in @notices {
     if other.notices.get(badge) is some(theirs) {
       ours.is_no_later_than(theirs) or theirs.is_no_later_than(ours)
     }
@@ -31,6 +43,16 @@ pub fn Table.generation(self, badge: Badge) -> Generation {
   claim if @notices.has(badge) { result == @notices[badge].generation } else { result == 1 }
 
   @notices.get(badge)?.generation else 1
+}
+
+// R1
+pub fn Table.is_pinned(self, badge: Badge) -> Bool { @pins.badges.has(badge) }
+
+pub fn Table.pin_count(self) -> Size { @pins.badges.size }
+
+// Whether there's a notice for every badge on the pin list.
+pub spec fn Table.backs_its_pins(self) -> Bool {
+  every badge in @pins.badges { @notices.has(badge) }
 }
 
 // Decide (P2).
@@ -57,6 +79,26 @@ pub fn Table.learn(edit self, badge: Badge, notice: Notice) -> ignorable Bool {
 
 pub fn Table.forget(edit self, badge: Badge) { @notices.swap_remove(badge) }
 
+// Keeps the later of the two tables' pin lists (R2).
+pub fn Table.learn_pins(edit self, source: Table) {
+  if source.pins.serial > @pins.serial { @pins = source.pins }
+}
+
+// Makes the pin list that follows this one, by the pin or the unpin with this serial (R8).
+pub fn Table.set_pin(edit self, badge: Badge, is_pinned: Bool, serial: Serial) {
+  claim @pins.serial == serial and identical(@notices, old @notices)
+  claim every other: Badge {
+    @is_pinned(other) == if other == badge { is_pinned } else { (old self).is_pinned(other) }
+  }
+
+  claim @pin_count() == (old self).pin_count() + Int(is_pinned) - Int((old self).is_pinned(badge))
+
+  @pins.edit_value(pins => {
+    if is_pinned { pins.badges.add(badge) } else { pins.badges.swap_remove(badge) }
+    pins.serial = serial
+  })
+}
+
 // The notice that a merge of two tables keeps for a badge (R2).
 pub spec fn newest(a: Table, b: Table, badge: Badge) -> Notice? {
   first = a.notices.get(badge) else return b.notices.get(badge)
@@ -66,7 +108,8 @@ pub spec fn newest(a: Table, b: Table, badge: Badge) -> Notice? {
 }
 
 pub spec fn Table.is_merge_of(self, a: Table, b: Table) -> Bool {
-  every badge: Badge { @notices.get(badge) == newest(a, b, badge) }
+  @pins == (if b.pins.serial > a.pins.serial { b.pins } else { a.pins })
+    and every badge: Badge { @notices.get(badge) == newest(a, b, badge) }
 }
 
 // Merge (P1).
@@ -93,6 +136,7 @@ pub fn Table.merge(edit self, source: Table) {
   }
 
   for badge, notice in source.notices { @learn(badge, notice) }
+  @learn_pins(source)
 }
 
 // Whether this has the `limit` notices of highest serial in `before`, or all if there are fewer.
@@ -106,7 +150,7 @@ pub spec fn Table.is_trim_of(self, before: Table, limit: Size) -> Bool {
 
 // Trim (P3).
 pub fn Table.trim(edit self, limit: Size) {
-  claim @is_trim_of(old self, limit)
+  claim @is_trim_of(old self, limit) and identical(@pins, old @pins)
 
   if @notices.size <= limit { return }
   spec before = @notices
@@ -134,41 +178,23 @@ pub spec fn Table.crowds_out(self, serial: Serial, limit: Int) -> Bool {
 
 // Whether merging `other` into this table would add nothing.
 pub spec fn Table.covers(self, other: Table) -> Bool {
-  every badge, notice in other.notices {
+  other.pins.is_no_later_than(@pins.value) and every badge, notice in other.notices {
     @notices.has(badge) and notice.is_no_later_than(@notices[badge])
   }
 }
 
-// Whether this table has the `limit` pinned notices of highest serial in `whole`, or all of them if
-// there are fewer.
-pub spec fn Table.is_latest_pins_of(self, whole: Table, limit: Size) -> Bool {
-  @notices.size <= limit
-    and (every badge, notice in @notices {
-      notice.is_pinned and whole.notices.get(badge) == notice
-    })
-    and every badge, notice in whole.notices {
-      not notice.is_pinned or @notices.has(badge) or @crowds_out(notice.serial, limit)
-    }
-}
-
-// The same, for the notices in `whole` that aren't among `pins`, whether they're pinned or not.
-pub spec fn Table.is_latest_rest_of(self, whole: Table, pins: Table, limit: Size) -> Bool {
-  @notices.size <= limit
-    and (every badge, notice in @notices {
-      not pins.notices.has(badge) and whole.notices.get(badge) == notice
-    })
-    and every badge, notice in whole.notices {
-      pins.notices.has(badge) or @notices.has(badge) or @crowds_out(notice.serial, limit)
-    }
-}
-
-// Whether this is what a card keeps of a merge that gave `whole` (R4).
+// Whether this is what a card keeps of a merge that gave `whole` (R4): its pin list, all of its
+// pinned notices, and as many of the latest of the rest as there's room for.
 pub spec fn Table.is_kept_of(self, whole: Table, carry: Size) -> Bool {
-  @notices.size <= carry and any pins: Table, rest: Table {
-    pins.is_latest_pins_of(whole, pin_limit(carry))
-      and rest.is_latest_rest_of(whole, pins, carry - pins.notices.size)
-      and @is_merge_of(rest, pins)
-  }
+  @pins == whole.pins
+    and @notices.size <= carry
+    and @has_pins_of(whole)
+    and (every badge, notice in @notices { whole.notices.get(badge) == notice })
+    and every badge, notice in whole.notices {
+      @notices.has(badge)
+        or (@notices.size == carry
+          and every other, kept in @notices { @is_pinned(other) or notice.serial <= kept.serial })
+    }
 }
 
 // The badges whose notices are at least as late as `serial`.
@@ -179,35 +205,25 @@ spec fn Table.badges_from(self, serial: Serial) -> [Badge] {
 // P7: however many pins there are, a card keeps each of the latest N - P notices in its merge.
 pub proof fn pins_leave_room(kept: Table, whole: Table, carry: Size, badge: Badge, notice: Notice) {
   require kept.is_kept_of(whole, carry), whole.notices.get(badge) == notice
+  require whole.pin_count() <= pin_limit(carry)
   require whole.badges_from(notice.serial).size <= carry - pin_limit(carry)
   claim kept.notices.get(badge) == notice
 
-  prove every pins: Table, rest: Table {
-    if pins.is_latest_pins_of(whole, pin_limit(carry))
-        and rest.is_latest_rest_of(whole, pins, carry - pins.notices.size) {
-      pins.notices.has(badge) or rest.notices.has(badge)
-    }
-  } by {
-    // Otherwise this notice and all of the rest would be more than N - P.
-    if not pins.notices.has(badge) and not rest.notices.has(badge) {
-      pigeonhole(
-        rest.notices.keys() + [badge],
-        each_badge => each_badge,
-        whole.badges_from(notice.serial),
-      )
-    }
+  // Otherwise this notice and the card's unpinned ones would be more than N - P.
+  if not kept.notices.has(badge) {
+    pigeonhole(
+      kept.notices.keys() + [badge],
+      each_badge => each_badge,
+      whole.pins.badges.keys() + whole.badges_from(notice.serial),
+    )
   }
 }
 
-pub fn Table.is_pinned(self, badge: Badge) -> Bool {
-  @notices.get(badge) is some(notice) and notice.is_pinned
-}
-
 pub spec fn Table.has_pins_of(self, whole: Table) -> Bool {
-  every badge, notice in whole.notices { not notice.is_pinned or @notices.get(badge) == notice }
+  every badge in whole.pins.badges {
+    @is_pinned(badge) and @notices.get(badge) == whole.notices.get(badge)
+  }
 }
-
-pub spec fn Table.pin_count(self) -> Int { @notices.values().count(notice => notice.is_pinned) }
 
 // P, for a card that holds `carry` notices.
 pub fn pin_limit(carry: Size) -> Size {
@@ -220,11 +236,11 @@ pub fn pin_limit(carry: Size) -> Size {
 // none.
 pub fn Table.listing(self) -> Text {
   if @notices.is_empty() { return "-" }
-  @notices.keys()
-    .sorted()
-    .map(badge => {
-      notice = @notices[badge]
-      "{badge}={notice.generation}{if notice.is_pinned { "*" } else { "" }}"
+  var entries = @notices.entry_list()
+  entries.sort_with((a, b) => a.key < b.key)
+  entries
+    .map(entry => {
+      "{entry.key}={entry.value.generation}{if @is_pinned(entry.key) { "*" } else { "" }}"
     })
     .join(" ")
 }

@@ -13,9 +13,9 @@ test "a merge keeps each badge's highest generation, with its serial" {
 
 test "between equal generations, a merge keeps the higher serial, pinned or not" {
   is_later_pinned = each(true, false)
-  var earlier = Table.new(), later = Table.new()
-  earlier.learn("ann", Notice { generation: 2, serial: 4, is_pinned: not is_later_pinned })
-  later.learn("ann", Notice { generation: 2, serial: 5, is_pinned: is_later_pinned })
+  var earlier = table_of([("ann", 2, 4)]), later = table_of([("ann", 2, 5)])
+  earlier.set_pin("ann", not is_later_pinned, 4)
+  later.set_pin("ann", is_later_pinned, 5)
   var merged = copy each(earlier, later)
   merged.merge(later)
   merged.merge(earlier)

@@ -59,17 +59,11 @@ spec fn Site.is_outcome(self, before: Site, event: Event, answer: Text) -> Bool 
           and answer == if generation < current { "already {current}" } else { "future {current}" }
       }
 
-      answer == "raised {current + 1}"
-        and @office.has_added(
-          before.office,
-          badge,
-          is_raise: true,
-          is_pinned: office.is_pinned(badge),
-        )
+      answer == "raised {current + 1}" and @office.has_added(before.office, badge, :revoke)
     }
     :pin(badge) => {
       notice = office.notices.get(badge) else return answer == "none" and identical(self, before)
-      if notice.is_pinned {
+      if office.is_pinned(badge) {
         return answer == "already {notice.generation}" and identical(self, before)
       }
 
@@ -77,17 +71,15 @@ spec fn Site.is_outcome(self, before: Site, event: Event, answer: Text) -> Bool 
         return answer == "full" and identical(self, before)
       }
 
-      answer == "pinned {notice.generation}"
-        and @office.has_added(before.office, badge, is_raise: false, is_pinned: true)
+      answer == "pinned {notice.generation}" and @office.has_added(before.office, badge, :pin)
     }
     :unpin(badge) => {
       notice = office.notices.get(badge) else return answer == "none" and identical(self, before)
-      if not notice.is_pinned {
+      if not office.is_pinned(badge) {
         return answer == "already {notice.generation}" and identical(self, before)
       }
 
-      answer == "unpinned {notice.generation}"
-        and @office.has_added(before.office, badge, is_raise: false, is_pinned: false)
+      answer == "unpinned {notice.generation}" and @office.has_added(before.office, badge, :unpin)
     }
     :sync(name) => {
       (some(card), some(was)) = (@cards.get(name), before.cards.get(name)) else return false
@@ -98,9 +90,12 @@ spec fn Site.is_outcome(self, before: Site, event: Event, answer: Text) -> Bool 
     :load(name) => {
       (some(lock), some(was)) = (@locks.get(name), before.locks.get(name)) else return false
       if was.is_down { return answer == "down" and identical(lock, was) }
-      answer == "ok" and not lock.is_down and every badge: Badge {
-        lock.known.all.notices.get(badge) == office.notices.get(badge)
-      }
+      answer == "ok"
+        and not lock.is_down
+        and lock.known.all.pins == office.pins
+        and every badge: Badge {
+          lock.known.all.notices.get(badge) == office.notices.get(badge)
+        }
     }
     :mirror(source_name, target_name) => {
       source = before.locks.get(source_name) else return false

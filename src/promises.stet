@@ -73,7 +73,8 @@ pub fn pinned_notice_shuts_out(
   claim if succeeds { result }
 
   notice = site.office.known.all.notices.get(revoked.badge) else return true
-  if not notice.is_pinned or notice.generation <= revoked.generation { return true }
+  if not site.office.known.all.is_pinned(revoked.badge) { return true }
+  if notice.generation <= revoked.generation { return true }
   if site.locks.get(lock) is some(door) and door.is_down { return true }
   _ = site.apply(:sync(courier.card))
   _ = site.visit(courier, lock)

@@ -26,27 +26,31 @@ type Step =
   | restart(LockId)
   | behind(BadgeId)
 
-// The model is written from SPEC.md, and calls none of the program's code. Its table is a list.
-data Row { badge: Int, generation: Int, serial: Int, is_pinned: Bool }
-data ModelCard { name: Text, badge: Int, generation: Int, rows: List<Row> = [] }
-data ModelLock { rows: List<Row> = [], is_down: Bool = false }
+// The model is written from SPEC.md, and calls none of the program's code. Its table is a list of
+// rows and a list of pinned badges, which counts the pins and unpins that it has been through.
+data Row { badge: Int, generation: Int, serial: Int }
+data ModelTable { rows: List<Row> = [], pinned: List<Int> = [], pin_changes: Int = 0 }
+data ModelCard { name: Text, badge: Int, generation: Int, held: ModelTable = ModelTable {} }
+data ModelLock { held: ModelTable = ModelTable {}, is_down: Bool = false }
 
 data Model {
   carry: Carry,
-  office: List<Row> = [],
+  office: ModelTable = ModelTable {},
   serial: Int = 0,
   cards_made: Int = 0,
   cards: List<ModelCard>,
   locks: List<ModelLock> = [ModelLock {}, ModelLock {}],
 }
 
-fn generation_in(rows: [Row], badge: Int) -> Int {
-  rows.first_where(row => row.badge == badge)?.generation else 1
+fn generation_in(held: ModelTable, badge: Int) -> Int {
+  held.rows.first_where(row => row.badge == badge)?.generation else 1
 }
 
-fn merged(a: [Row], b: [Row]) -> List<Row> {
-  a.filter(row => not b.any(other => beats(other, row)))
-    + b.filter(row => not a.any(other => other == row or beats(other, row)))
+fn merged(a: ModelTable, b: ModelTable) -> ModelTable {
+  rows = a.rows.filter(row => not b.rows.any(other => beats(other, row)))
+    + b.rows.filter(row => not a.rows.any(other => other == row or beats(other, row)))
+  later = if a.pin_changes >= b.pin_changes { a } else { b }
+  ModelTable { ..later, rows }
 }
 
 fn beats(winner: Row, loser: Row) -> Bool {
@@ -59,15 +63,16 @@ fn latest(rows: [Row], places: Int) -> List<Row> {
   rows.filter(row => rows.count(other => other.serial > row.serial) < places)
 }
 
-fn trimmed(rows: [Row], carry: Int) -> List<Row> {
-  pins = latest(rows.filter(row => row.is_pinned), carry - carry / 2)
-  pins + latest(rows.filter(row => not pins.has(row)), carry - pins.size)
+fn trimmed(held: ModelTable, carry: Int) -> ModelTable {
+  pins = held.rows.filter(row => held.pinned.has(row.badge))
+  rest = latest(held.rows.filter(row => not pins.has(row)), carry - pins.size)
+  ModelTable { ..held, rows: pins + rest }
 }
 
-fn shown(rows: [Row]) -> Text {
-  if rows.is_empty() { return "-" }
-  rows
-    .map(row => "b{row.badge}={row.generation}" + "*".repeat(Int(row.is_pinned)))
+fn shown(held: ModelTable) -> Text {
+  if held.rows.is_empty() { return "-" }
+  held.rows
+    .map(row => "b{row.badge}={row.generation}" + "*".repeat(Int(held.pinned.has(row.badge))))
     .sorted()
     .join(" ")
 }
@@ -90,18 +95,18 @@ fn Model.take_step(edit self, step: Step) -> (Text, Text) {
     :pin(badge) => ("pin b{badge}", @pin(badge))
     :unpin(badge) => ("unpin b{badge}", @unpin(badge))
     :sync(card) => {
-      @cards[card].rows = trimmed(merged(@cards[card].rows, @office), @carry)
+      @cards[card].held = trimmed(merged(@cards[card].held, @office), @carry)
       ("sync {@cards[card].name}", "ok")
     }
     :load(lock) => {
       if @locks[lock].is_down { return ("load d{lock}", "down") }
-      @locks[lock].rows = merged(@locks[lock].rows, @office)
+      @locks[lock].held = merged(@locks[lock].held, @office)
       ("load d{lock}", "ok")
     }
     :mirror(from, to) => {
       line = "mirror d{from} d{to}"
       if @locks[from].is_down or @locks[to].is_down { return (line, "down") }
-      @locks[to].rows = merged(@locks[from].rows, @locks[to].rows)
+      @locks[to].held = merged(@locks[from].held, @locks[to].held)
       (line, "ok")
     }
     :tap(card, lock, ending) => {
@@ -124,7 +129,7 @@ fn Model.take_step(edit self, step: Step) -> (Text, Text) {
 fn Model.behind(self, badge: Int) -> Text {
   var count = 0, names = ""
   for id, lock in @locks {
-    if generation_in(lock.rows, badge) >= generation_in(@office, badge) { continue }
+    if generation_in(lock.held, badge) >= generation_in(@office, badge) { continue }
     count += 1
     names.add(" d{id}")
   }
@@ -142,43 +147,47 @@ fn Model.revoke(edit self, badge: Int, asked: Int) -> (Text, Text) {
   current = generation_in(@office, badge)
   if asked < current { return (line, "already {current}") }
   if asked > current { return (line, "future {current}") }
-  @store(badge, current + 1, @office.any(row => row.badge == badge and row.is_pinned))
+  @store(badge, current + 1)
   (line, "raised {current + 1}")
 }
 
 fn Model.pin(edit self, badge: Int) -> Text {
-  known = @office.first_where(row => row.badge == badge) else return "none"
-  if known.is_pinned { return "already {known.generation}" }
-  if 2 * @office.count(row => row.is_pinned) >= @carry { return "full" }
-  @store(badge, known.generation, true)
+  known = @office.rows.first_where(row => row.badge == badge) else return "none"
+  if @office.pinned.has(badge) { return "already {known.generation}" }
+  if 2 * @office.pinned.size >= @carry { return "full" }
+  @store(badge, known.generation)
+  @office.pinned.push(badge)
+  @office.pin_changes += 1
   "pinned {known.generation}"
 }
 
 fn Model.unpin(edit self, badge: Int) -> Text {
-  known = @office.first_where(row => row.badge == badge) else return "none"
-  if not known.is_pinned { return "already {known.generation}" }
-  @store(badge, known.generation, false)
+  known = @office.rows.first_where(row => row.badge == badge) else return "none"
+  if not @office.pinned.has(badge) { return "already {known.generation}" }
+  @store(badge, known.generation)
+  @office.pinned.retain(other => other != badge)
+  @office.pin_changes += 1
   "unpinned {known.generation}"
 }
 
-fn Model.store(edit self, badge: Int, generation: Int, is_pinned: Bool) {
+fn Model.store(edit self, badge: Int, generation: Int) {
   @serial += 1
-  @office.retain(row => row.badge != badge)
-  @office.push(Row { badge, generation, serial: @serial, is_pinned })
+  @office.rows.retain(row => row.badge != badge)
+  @office.rows.push(Row { badge, generation, serial: @serial })
 }
 
 fn Model.tap(edit self, card_id: CardId, lock_id: LockId, ending: TapEnding) -> Text {
   edit card = @cards[card_id]
   edit lock = @locks[lock_id]
   if lock.is_down { return "down" }
-  lock.rows = merged(lock.rows, card.rows)
+  lock.held = merged(lock.held, card.held)
   if ending is :crash {
     lock.is_down = true
     return "down"
   }
 
-  if ending is not :lost { card.rows = trimmed(merged(card.rows, lock.rows), @carry) }
-  if card.generation >= generation_in(lock.rows, card.badge) { "open" } else { "deny" }
+  if ending is not :lost { card.held = trimmed(merged(card.held, lock.held), @carry) }
+  if card.generation >= generation_in(lock.held, card.badge) { "open" } else { "deny" }
 }
 
 fn Site.answer(edit self, line: Str) -> Text {
@@ -202,8 +211,8 @@ fn expect_same_as_model(carry: Carry, steps: [Step]) {
     (line, answer) = model.take_step(step)
     expect site.answer(line) == answer
     expect site.answer("show office") == shown(model.office)
-    for id, lock in model.locks { expect site.answer("show d{id}") == shown(lock.rows) }
-    for card in model.cards { expect site.answer("show {card.name}") == shown(card.rows) }
+    for id, lock in model.locks { expect site.answer("show d{id}") == shown(lock.held) }
+    for card in model.cards { expect site.answer("show {card.name}") == shown(card.held) }
   }
 }
 
