@@ -328,6 +328,88 @@ test "an undone pin doesn't hold up a later revocation" with scenarios {
   ])
 }
 
+test "an old card passes its pins on until it meets a later list, which it can't undo"
+    with scenarios {
+  expect_session("--carry 2", [
+    ("lock a", "ok"),
+    ("lock b", "ok"),
+    ("issue g guard", "grant guard 1"),
+    ("revoke ann 1", "raised 2"),
+    ("pin ann", "pinned 2"),
+    ("sync g", "ok"),
+    ("copy g old", "ok"),
+    ("unpin ann", "unpinned 2"),
+    ("revoke bob 1", "raised 2"),
+    ("revoke cy 1", "raised 2"),
+    ("sync g", "ok"),
+    ("tap g a", "open"),
+    ("tap old a lost", "open"),
+    ("show a", "ann=2 bob=2 cy=2"),
+    ("show old", "ann=2*"),
+    ("tap old b", "open"),
+    ("show b", "ann=2*"),
+    ("tap old a", "open"),
+    ("show old", "bob=2 cy=2"),
+    ("tap old b crash", "down"),
+    ("show b", "ann=2 bob=2 cy=2"),
+  ])
+}
+
+test "a lock that was down passes its old pins on, until a card brings a later list"
+    with scenarios {
+  expect_session("--carry 3", [
+    ("lock a", "ok"),
+    ("issue g guard", "grant guard 1"),
+    ("issue h host", "grant host 1"),
+    ("issue s ann", "grant ann 1"),
+    ("revoke ann 1", "raised 2"),
+    ("pin ann", "pinned 2"),
+    ("load a", "ok"),
+    ("crash a", "ok"),
+    ("unpin ann", "unpinned 2"),
+    ("revoke bob 1", "raised 2"),
+    ("revoke cy 1", "raised 2"),
+    ("revoke dee 1", "raised 2"),
+    ("sync g", "ok"),
+    ("tap g a", "down"),
+    ("show a", "ann=2*"),
+    ("restart a", "ok"),
+    ("tap h a", "open"),
+    ("show h", "ann=2*"),
+    ("tap g a lost", "open"),
+    ("show a", "ann=2 bob=2 cy=2 dee=2"),
+    ("tap h a", "open"),
+    ("show h", "bob=2 cy=2 dee=2"),
+    ("tap s a", "deny"),
+  ])
+}
+
+test "a pin list and a badge's notice are each merged by their own age" with scenarios {
+  expect_session("--carry 1", [
+    ("lock a", "ok"),
+    ("lock b", "ok"),
+    ("issue g guard", "grant guard 1"),
+    ("revoke ann 1", "raised 2"),
+    ("pin ann", "pinned 2"),
+    ("load b", "ok"),
+    ("unpin ann", "unpinned 2"),
+    ("load a", "ok"),
+    ("pin ann", "pinned 2"),
+    ("revoke ann 2", "raised 3"),
+    ("revoke bob 1", "raised 2"),
+    ("sync g", "ok"),
+    ("tap g a", "open"),
+    ("show a", "ann=3*"),
+    ("unpin ann", "unpinned 3"),
+    ("pin bob", "pinned 2"),
+    ("sync g", "ok"),
+    ("tap g b", "open"),
+    ("show b", "ann=2 bob=2*"),
+    ("mirror a b", "ok"),
+    ("show b", "ann=3 bob=2*"),
+  ])
+}
+
 test "64 leavers don't bury a pinned notice, and 32 pins leave room for 32 of them" with scenarios {
   var input = "issue c cy\n", kept = List<Text>()
   for badge in 100..133 { input.add("revoke {badge} 1\npin {badge}\n") }
@@ -507,6 +589,28 @@ test "a mirror adds to what only the door had heard" with scenarios {
     ("mirror east west", "ok"),
     ("show west", "ann=2 bob=2"),
     ("show east", "ann=2"),
+  ])
+}
+
+test "a mirror keeps the later pin list, whichever lock had it" with scenarios {
+  expect_session("--carry 2", [
+    ("lock east", "ok"),
+    ("lock west", "ok"),
+    ("issue g guard", "grant guard 1"),
+    ("revoke ann 1", "raised 2"),
+    ("pin ann", "pinned 2"),
+    ("load east", "ok"),
+    ("unpin ann", "unpinned 2"),
+    ("revoke bob 1", "raised 2"),
+    ("pin bob", "pinned 2"),
+    ("revoke cy 1", "raised 2"),
+    ("sync g", "ok"),
+    ("tap g west", "open"),
+    ("mirror east west", "ok"),
+    ("show west", "ann=2 bob=2* cy=2"),
+    ("show east", "ann=2*"),
+    ("mirror west east", "ok"),
+    ("show east", "ann=2 bob=2* cy=2"),
   ])
 }
 

@@ -80,6 +80,24 @@ test "a lock that's down keeps its table, and neither learns nor teaches" {
   expect card.carried.listing() == "bob=2"
 }
 
+test "a load brings the office's pin list, even past one that a card has brought" {
+  var office = office_that_revoked(["ann", "bob", "cy", "di", "ed"], carry: 4), lock = Lock.new(4)
+  _ = office.set_pin("ann", true)
+  expect lock.load(office)
+  _ = office.set_pin("ann", false)
+  _ = office.set_pin("bob", true)
+  var card = office.issue("fay")
+  card.sync(edit office)
+  if each(false, true) { expect lock.tap(edit card, :lost) == :open }
+  _ = office.set_pin("bob", false)
+  _ = office.set_pin("cy", true)
+
+  expect lock.load(office)
+  expect lock.known.all.pins == office.known.all.pins
+  expect lock.known.all.listing() == "ann=2 bob=2 cy=2* di=2 ed=2"
+  expect card.carried.listing() == "ann=2 bob=2* di=2 ed=2"
+}
+
 test "each load brings all that has changed since the last, even after one that found it down" {
   var office = office_that_revoked(["ann", "bob", "cy", "di"]), lock = Lock.new(1)
   expect lock.load(office)

@@ -92,6 +92,14 @@ steps += [("behind b0", f"{COUNT - 1} {' '.join(locks[1:])}")]
 steps += [(f"show {node}", listing(range(COUNT)).replace("=2", "=2*")) for node in ("a", "d0")]
 expect_session(["--carry", "999999999"], steps)
 
+# A door is loaded after each of those pins. This would pass its time limit if a pin or a load
+# copied the whole pin list.
+steps = [("lock d", "ok")]
+for i in range(COUNT):
+    steps += [(f"revoke b{i} 1", "raised 2"), (f"pin b{i}", "pinned 2"), ("load d", "ok")]
+steps += [("show d", listing(range(COUNT)).replace("=2", "=2*"))]
+expect_session(["--carry", "999999999"], steps)
+
 # A new door is mirrored from one with all of those badges, and keeps the one that only it had
 # heard of. This would pass its time limit if each tap after that read the whole table.
 steps = [("lock old", "ok"), ("lock new", "ok"), ("issue guard guard", "grant guard 1")]
