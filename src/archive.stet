@@ -58,7 +58,7 @@ pub fn Archive.learn(edit self, badge: Badge, notice: Notice) {
   if @recent.notices.size > 2 * @carry { @trim_recent() }
 }
 
-pub fn Archive.set_pin(edit self, badge: Badge, is_pinned: Bool, serial: Serial) {
+pub fn Archive.set_pin(edit self, badge: Badge, is_pinned: Bool, serial: Size) {
   proved require @all.notices.has(badge)
 
   @all.set_pin(badge, is_pinned, serial)
@@ -111,11 +111,81 @@ pub fn Archive.write_to(edit self, edit carried: Table) {
   @trim_recent()
   carried.merge(@recent)
   carried.learn_pins(@all)
+  prove @all.covers(carried) and carried.pins == @all.pins
+  prove every badge, notice in @recent.notices { carried.notices.get(badge) == notice }
 
   // The pinned notices are set aside, so that the trim can't drop them.
-  for badge in @all.pins.badges { carried.forget(badge) }
-  carried.trim(@carry - @all.pin_count())
-  for badge in @all.pins.badges { carried.learn(badge, @all.notices[badge]) }
+  spec merged = carried
+  for badge in @all.pins.badges {
+    invariant identical(carried.pins, merged.pins)
+    invariant every other: Badge {
+      carried.notices.get(other)
+        == if @all.is_pinned(other) and not _rest.has(other) {
+          none
+        } else {
+          merged.notices.get(other)
+        }
+    }
+
+    carried.forget(badge)
+  }
+
+  spec offered = carried
+  places = @carry - @all.pin_count()
+  carried.trim(places)
+  proof trim_keeps_the_latest_rest(@all, @recent, offered, carried, places)
+  spec rest = carried
+  for badge in @all.pins.badges {
+    invariant identical(carried.pins, merged.pins)
+    invariant carried.notices.size + _rest.size() == rest.notices.size + @all.pin_count()
+    invariant every other: Badge {
+      carried.notices.get(other)
+        == if @all.is_pinned(other) and not _rest.has(other) {
+          @all.notices.get(other)
+        } else {
+          rest.notices.get(other)
+        }
+    }
+
+    carried.learn(badge, @all.notices[badge])
+  }
+}
+
+// Whatever else the whole table would have added to a card, the trim would have dropped.
+proof fn trim_keeps_the_latest_rest(
+  whole: Table,
+  recent: Table,
+  before: Table,
+  after: Table,
+  places: Size,
+) {
+  require after.is_trim_of(before, places), whole.covers(before)
+  require every badge in whole.pins.badges { not before.notices.has(badge) }
+  require every badge, notice in recent.notices {
+    whole.notices.get(badge) == notice
+      and (whole.is_pinned(badge) or before.notices.get(badge) == notice)
+  }
+
+  require every badge, notice in whole.notices {
+    recent.notices.has(badge) or recent.crowds_out(notice.serial, places + whole.pin_count())
+  }
+
+  claim every badge, notice in after.notices {
+    not whole.is_pinned(badge) and whole.notices.get(badge) == notice
+  }
+
+  claim every badge, notice in whole.notices {
+    whole.is_pinned(badge) or after.notices.has(badge) or after.crowds_out(notice.serial, places)
+  }
+
+  prove every badge, notice in whole.notices {
+    if not recent.notices.has(badge) { after.crowds_out(notice.serial, places) }
+  } by {
+    trim_still_crowds_out(before, after, recent, whole.pins.badges.keys(), notice.serial, places)
+  }
+
+  // A stale notice is earlier than one that's crowded out, so the trim has dropped it.
+  prove every badge, notice in after.notices { whole.notices.get(badge) == notice }
 }
 
 // If a table and `spared` have a whole card of notices from `serial` on, a trim of that table to

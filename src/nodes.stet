@@ -63,6 +63,36 @@ pub spec fn Office.has_signed(self, held: Table) -> Bool {
     and every badge, notice in held.notices { is_signed(@log, badge, notice) }
 }
 
+proof fn revokes_keep_pins(log: [Signing], after: Int, up_to: Int, badge: Badge) {
+  require 0 <= after <= up_to <= log.size, only_revokes(log, after, up_to)
+  claim leaves_pinned(log[..up_to], badge) == leaves_pinned(log[..after], badge)
+
+  if after < up_to { revokes_keep_pins(log, after, up_to - 1, badge) }
+}
+
+// A list that the office made, changed by its next pin or unpin, is the next list that it made.
+proof fn next_list_is_made(log: [Signing], before: PinList, after: PinList) {
+  require is_made(log, before), before.serial < after.serial <= log.size
+  require only_revokes(log, before.serial, after.serial - 1)
+  require log[after.serial - 1].reason is not :revoke
+  require every badge: Badge {
+    after.badges.has(badge)
+      == if badge == log[after.serial - 1].badge {
+        log[after.serial - 1].reason is :pin
+      } else {
+        before.badges.has(badge)
+      }
+  }
+
+  claim is_made(log, after)
+
+  prove every badge: Badge {
+    after.badges.has(badge) == leaves_pinned(log[..after.serial], badge)
+  } by {
+    revokes_keep_pins(log, before.serial, after.serial - 1, badge)
+  }
+}
+
 // A badge's generation never falls as its serial rises.
 proof fn signed_in_order(log: [Signing], badge: Badge, first: Notice, second: Notice) {
   require is_signed(log, badge, first), is_signed(log, badge, second)
@@ -124,14 +154,14 @@ pub type Pinning = no_notice | already(Generation) | full | changed(Generation)
 pub type Verdict = open | deny | down
 
 pub fn Office.new(carry: Size) -> Office {
-  claim result.known.all.notices.is_empty() and result.log.is_empty()
+  claim result.known.all.is_blank() and result.log.is_empty()
 
   Office { known: Archive.new(carry) }
 }
 
 pub fn Office.issue(self, badge: Badge) -> Card {
   claim result.grant.badge == badge and result.grant.generation == @known.all.generation(badge)
-  claim result.carried.notices.is_empty()
+  claim result.carried.is_blank()
 
   Card { grant: Grant { badge, generation: @known.all.generation(badge) }, carried: Table.new() }
 }
@@ -163,10 +193,18 @@ fn Office.sign(edit self, badge: Badge, reason: Reason) {
     if lock.follows(old self) { lock.follows(self) }
   }
 
+  claim every held: Table {
+    if (old self).has_signed(held) { @has_signed(held) }
+  }
+
   generation = @known.all.generation(badge) + Int(reason is :revoke)
   @log.push(Signing { badge, reason })
   @known.learn(badge, Notice { generation, serial: @log.size })
-  if reason is not :revoke { @known.set_pin(badge, reason is :pin, @log.size) }
+  prove is_made(@log, @known.all.pins.value)
+  if reason is not :revoke {
+    @known.set_pin(badge, reason is :pin, @log.size)
+    proof next_list_is_made(@log, (old self).known.all.pins.value, @known.all.pins.value)
+  }
 }
 
 // R3
@@ -186,6 +224,10 @@ pub fn Office.revoke(edit self, badge: Badge, generation: Generation) -> Revocat
 
   claim every lock: Lock {
     if lock.follows(old self) { lock.follows(self) }
+  }
+
+  claim every held: Table {
+    if (old self).has_signed(held) { @has_signed(held) }
   }
 
   // A raise refuses all of the badge's grants so far, and nobody else's.
@@ -234,6 +276,10 @@ pub fn Office.set_pin(edit self, badge: Badge, is_pinned: Bool) -> Pinning {
     if lock.follows(old self) { lock.follows(self) }
   }
 
+  claim every held: Table {
+    if (old self).has_signed(held) { @has_signed(held) }
+  }
+
   // P8
   claim every other: Badge { @known.all.generation(other) == before.generation(other) }
 
@@ -250,7 +296,7 @@ pub fn Card.sync(edit self, edit office: Office) {
   claim office.known.all.is_merge_of((old self).carried, office.known.all)
   claim @carried.is_kept_of(office.known.all, office.known.carry)
   claim @carried.has_pins_of(office.known.all)
-  claim @grant == old @grant
+  claim @grant == old @grant and office.has_signed(@carried)
   claim identical(office.known.all, (old office).known.all)
 
   // The card adds nothing to the office's table, so that table is their merge.
@@ -259,7 +305,7 @@ pub fn Card.sync(edit self, edit office: Office) {
 }
 
 pub fn Lock.new(carry: Size) -> Lock {
-  claim result.known.all.notices.is_empty() and not result.is_down
+  claim result.known.all.is_blank() and not result.is_down
 
   Lock { known: Archive.new(carry) }
 }
@@ -310,6 +356,7 @@ pub fn Lock.load(edit self, office: Office) -> Bool {
     for at, signing in news {
       invariant office.has_signed(@known.all) and @known.carry == old @known.carry
       invariant office.known.all.covers(@known.all)
+      invariant only_revokes(office.log, @known.all.pins.serial, @loaded_serial + at)
       invariant every badge, notice in office.known.all.notices {
         notice.serial > @loaded_serial + at or @known.all.notices.get(badge) == notice
       }
@@ -320,7 +367,9 @@ pub fn Lock.load(edit self, office: Office) -> Bool {
       // next pin would have to copy the whole list.
       serial = @loaded_serial + at + 1
       if signing.reason is not :revoke and serial > @known.all.pins.serial {
+        spec earlier = @known.all.pins.value
         @known.set_pin(signing.badge, signing.reason is :pin, serial)
+        proof next_list_is_made(office.log, earlier, @known.all.pins.value)
       }
     }
   } else {

@@ -85,7 +85,7 @@ pub fn Table.learn_pins(edit self, source: Table) {
 }
 
 // Makes the pin list that follows this one, by the pin or the unpin with this serial (R8).
-pub fn Table.set_pin(edit self, badge: Badge, is_pinned: Bool, serial: Serial) {
+pub fn Table.set_pin(edit self, badge: Badge, is_pinned: Bool, serial: Size) {
   claim @pins.serial == serial and identical(@notices, old @notices)
   claim every other: Badge {
     @is_pinned(other) == if other == badge { is_pinned } else { (old self).is_pinned(other) }
@@ -174,6 +174,11 @@ pub fn Table.trim(edit self, limit: Size) {
 // Whether the table is full, with notices that are all at least as late as `serial`.
 pub spec fn Table.crowds_out(self, serial: Serial, limit: Int) -> Bool {
   @notices.size == limit and every _, kept in @notices { serial <= kept.serial }
+}
+
+// Whether this has no notices, and the pin list that the office began with.
+pub spec fn Table.is_blank(self) -> Bool {
+  @notices.is_empty() and @pins.serial == 0 and @pins.badges.is_empty()
 }
 
 // Whether merging `other` into this table would add nothing.

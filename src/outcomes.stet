@@ -42,13 +42,13 @@ spec fn Site.is_outcome(self, before: Site, event: Event, answer: Text) -> Bool 
   match event {
     :lock(name) => {
       lock = @locks.get(name) else return false
-      answer == "ok" and lock.known.all.notices.is_empty() and not lock.is_down
+      answer == "ok" and lock.known.all.is_blank() and not lock.is_down
     }
     :issue(name, badge) => {
       card = @cards.get(name) else return false
       answer == "grant {badge} {office.generation(badge)}"
         and card.grant == Grant { badge, generation: office.generation(badge) }
-        and card.carried.notices.is_empty()
+        and card.carried.is_blank()
     }
     :copy_card(original, duplicate) =>
       answer == "ok" and identical(@cards.get(duplicate), before.cards.get(original))

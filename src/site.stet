@@ -45,10 +45,18 @@ pub type Site {
     }
   }
 
-  // R2: a lock never goes back to an earlier notice, so no replay undoes a pin or an unpin.
+  // R2, P12: a lock never goes back to an earlier notice or pin list, so no replay undoes a pin or
+  // an unpin.
   claim every method {
     every name, lock in old @locks {
       @locks.has(name) and @locks[name].known.all.covers(lock.known.all)
+    }
+  }
+
+  // P12: nor does a card go back to an earlier pin list.
+  claim every method {
+    every name, card in old @cards {
+      @cards.has(name) and card.carried.pins.is_no_later_than(@cards[name].carried.pins.value)
     }
   }
 
@@ -64,7 +72,7 @@ pub type Site {
 
 // `carry` is the number of notices that a card holds.
 pub fn Site.new(carry: Size) -> Site {
-  claim result.carry == carry and result.office.known.all.notices.is_empty()
+  claim result.carry == carry and result.office.known.all.is_blank()
   claim result.locks.is_empty() and result.cards.is_empty()
 
   Site { carry, office: Office.new(carry) }
