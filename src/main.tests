@@ -449,6 +449,24 @@ test "behind lists the locks, running or down, that lack the office's generation
   ])
 }
 
+test "behind answers none for a badge that was never revoked, even with no locks" with scenarios {
+  expect_session("", [
+    ("behind ann", "none"),
+    ("lock a", "ok"),
+    ("issue s ann", "grant ann 1"),
+    ("behind ann", "none"),
+    ("revoke ann 2", "future 1"),
+    ("behind ann", "none"),
+    ("revoke ann 1", "raised 2"),
+    ("behind anne", "none"),
+    ("behind ann", "1 a"),
+    ("tap s a", "open"),
+    ("load a", "ok"),
+    ("behind ann", "0"),
+    ("behind anne", "none"),
+  ])
+}
+
 test "a mirror brings a new door the notices that cards no longer carry" with scenarios {
   expect_session("--carry 1", [
     ("lock east", "ok"),
