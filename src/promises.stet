@@ -199,3 +199,13 @@ pub fn mirror_copies(take site: Site, source: Name, target: Name, badge: Badge) 
   site.apply(:mirror(source, target)) != "ok"
     or site.locks[target].known.all.notices.get(badge) == original
 }
+
+// P13: `behind` gives the all-clear exactly when the badge has been revoked, and every lock has its
+// latest generation.
+pub fn all_clear_is_true(take site: Site, badge: Badge) -> Bool {
+  claim if succeeds { result }
+
+  latest = site.office.known.all.generation(badge)
+  have_all_heard = site.locks.all((_, lock) => lock.known.all.generation(badge) == latest)
+  (site.apply(:behind(badge)) == "0") == (latest > 1 and have_all_heard)
+}
