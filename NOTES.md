@@ -28,6 +28,8 @@ None.
     syncs, until the office unpins it (P11).
 17. No lock or card ever holds more than P pinned notices, or goes back to an earlier pin list,
     whatever is replayed or mirrored (P12).
+18. `behind B` answers `0` only when B has been revoked and every lock has its latest generation
+    (P13).
 
 ## Other rules that a user would notice
 - The arguments are either none, or `--carry` and a number written as in an event. Anything else is

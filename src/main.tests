@@ -232,7 +232,7 @@ test "a lock that lacks only a pin isn't behind" with scenarios {
     ("lock d", "ok"),
     ("lock d-2", "ok"),
     ("issue g guard", "grant guard 1"),
-    ("behind ann", "0"),
+    ("behind ann", "none"),
     ("revoke ann 1", "raised 2"),
     ("crash e", "ok"),
     ("behind ann", "3 d d-2 e"),
@@ -429,13 +429,13 @@ test "pin takes one badge, which may be called office" with scenarios {
 
 test "behind lists the locks, running or down, that lack the office's generation" with scenarios {
   expect_session("", [
-    ("behind ann", "0"),
+    ("behind ann", "none"),
     ("lock west", "ok"),
     ("lock d0", "ok"),
     ("lock d-2", "ok"),
     ("lock d", "ok"),
     ("issue g guard", "grant guard 1"),
-    ("behind ann", "0"),
+    ("behind ann", "none"),
     ("revoke ann 1", "raised 2"),
     ("crash d0", "ok"),
     ("behind ann", "4 d d-2 d0 west"),
@@ -445,7 +445,7 @@ test "behind lists the locks, running or down, that lack the office's generation
     ("sync g", "ok"),
     ("tap g west crash", "down"),
     ("behind ann", "3 d d-2 d0"),
-    ("behind west", "0"),
+    ("behind west", "none"),
   ])
 }
 

@@ -18,6 +18,9 @@ pub type Office {
     @known.all.notices.has(signing.badge) and @known.all.notices[signing.badge].serial > at
   }
 
+  // Only a badge that has been revoked has a notice.
+  claim every _, notice in @known.all.notices { notice.generation > 1 }
+
   // Its pin list is the last that it made.
   claim is_made(@log, @known.all.pins.value)
     and only_revokes(@log, @known.all.pins.serial, @log.size)
@@ -187,6 +190,7 @@ pub spec fn Office.has_added(self, before: Office, badge: Badge, reason: Reason)
 }
 
 fn Office.sign(edit self, badge: Badge, reason: Reason) {
+  proved require reason is :revoke or @known.all.notices.has(badge)
   proved require reason is not :pin or @known.all.pin_count() < pin_limit(@known.carry)
   claim @has_added(old self, badge, reason) and @known.carry == old @known.carry
   claim every lock: Lock {

@@ -117,7 +117,10 @@ spec fn Site.is_outcome(self, before: Site, event: Event, answer: Text) -> Bool 
       if @cards.get(name) is some(card) { return answer == card.carried.listing() }
       answer == office.listing()
     }
-    :behind(badge) => identical(self, before) and answer == roll_call(before.locks_behind(badge))
+    :behind(badge) => {
+      if not office.notices.has(badge) { return answer == "none" and identical(self, before) }
+      answer == roll_call(before.locks_behind(badge)) and identical(self, before)
+    }
   }
 }
 

@@ -172,7 +172,11 @@ pub fn Site.apply(edit self, event: Event) -> Text {
       "ok"
     }
     :show(name) => @table_of(name).listing()
-    :behind(badge) => roll_call(@locks_behind(badge))
+    :behind(badge) => if @office.known.all.notices.has(badge) {
+      roll_call(@locks_behind(badge))
+    } else {
+      "none"
+    }
   }
 }
 

@@ -127,6 +127,7 @@ fn Model.take_step(edit self, step: Step) -> (Text, Text) {
 }
 
 fn Model.behind(self, badge: Int) -> Text {
+  if not @office.rows.any(row => row.badge == badge) { return "none" }
   var count = 0, names = ""
   for id, lock in @locks {
     if generation_in(lock.held, badge) >= generation_in(@office, badge) { continue }
