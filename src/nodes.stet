@@ -96,6 +96,32 @@ proof fn next_list_is_made(log: [Signing], before: PinList, after: PinList) {
   }
 }
 
+// Whether the badge has been on every pin list from the one with this serial on.
+pub spec fn Office.has_kept_pinned(self, badge: Badge, since: Int) -> Bool {
+  every pins: PinList {
+    pins.serial < since or not is_made(@log, pins) or pins.badges.has(badge)
+  }
+}
+
+// Whether every pin list so far is one that `before` had made, or else the latest.
+pub spec fn Office.is_next_after(self, before: Office) -> Bool {
+  every pins: PinList {
+    not is_made(@log, pins) or is_made(before.log, pins) or pins == @known.all.pins.value
+  }
+}
+
+pub proof fn pinned_on_latest_list(office: Office, badge: Badge) {
+  require office.known.all.is_pinned(badge)
+  claim office.has_kept_pinned(badge, office.known.all.pins.serial)
+}
+
+pub proof fn pinned_on_next_list(before: Office, after: Office, badge: Badge, since: Int) {
+  require before.has_kept_pinned(badge, since),
+    after.is_next_after(before),
+    after.known.all.is_pinned(badge)
+  claim after.has_kept_pinned(badge, since)
+}
+
 // A badge's generation never falls as its serial rises.
 proof fn signed_in_order(log: [Signing], badge: Badge, first: Notice, second: Notice) {
   require is_signed(log, badge, first), is_signed(log, badge, second)
@@ -201,6 +227,8 @@ fn Office.sign(edit self, badge: Badge, reason: Reason) {
     if (old self).has_signed(held) { @has_signed(held) }
   }
 
+  claim @is_next_after(old self)
+
   generation = @known.all.generation(badge) + Int(reason is :revoke)
   @log.push(Signing { badge, reason })
   @known.learn(badge, Notice { generation, serial: @log.size })
@@ -233,6 +261,8 @@ pub fn Office.revoke(edit self, badge: Badge, generation: Generation) -> Revocat
   claim every held: Table {
     if (old self).has_signed(held) { @has_signed(held) }
   }
+
+  claim @is_next_after(old self)
 
   // A raise refuses all of the badge's grants so far, and nobody else's.
   claim every grant: Grant {
@@ -283,6 +313,8 @@ pub fn Office.set_pin(edit self, badge: Badge, is_pinned: Bool) -> Pinning {
   claim every held: Table {
     if (old self).has_signed(held) { @has_signed(held) }
   }
+
+  claim @is_next_after(old self)
 
   // P8
   claim every other: Badge { @known.all.generation(other) == before.generation(other) }

@@ -101,38 +101,18 @@ pub fn pinned_notice_stays_on_card(
   generation = site.office.known.all.generation(badge)
   spec since = site.office.known.all.pins.serial
   _ = site.apply(:sync(courier))
-  prove every _, lock in site.locks { site.office.known.all.covers(lock.known.all) } by {
-    nodes.office_covers(site.office, lock.known.all)
-  }
-
-  prove every _, card in site.cards { site.office.known.all.covers(card.carried) } by {
-    nodes.office_covers(site.office, card.carried)
-  }
-
+  proof nodes.pinned_on_latest_list(site.office, badge)
   for event in between {
-    invariant site.is_pinned_since(badge, since)
+    invariant site.office.has_kept_pinned(badge, since)
     invariant site.cards.has(courier) and site.cards[courier].carried.pins.serial >= since
-    invariant site.cards[courier].carried.is_pinned(badge)
     invariant site.cards[courier].carried.generation(badge) >= generation
 
     if event == :unpin(badge) { return true }
     spec before = site
     _ = site.apply(event)
     prove site.office.known.all.is_pinned(badge) by { cases event }
-    prove every name, lock in site.locks {
-      lock.known.all.pins.serial < since or lock.known.all.is_pinned(badge)
-    } by {
-      cases changed_lock(event) == name
-      cases event
-    }
-
-    prove every name, card in site.cards {
-      card.carried.pins.serial < since or card.carried.is_pinned(badge)
-    } by {
-      cases changed_card(event) == name
-      cases event
-    }
-
+    prove site.office.is_next_after(before.office)
+    proof nodes.pinned_on_next_list(before.office, site.office, badge, since)
     spec (now, was) = (site.cards[courier].carried, before.cards[courier].carried)
     prove now.is_pinned(badge)
     prove identical(now, was) or any other: Table { is_written(now, was, other, before.carry) } by {
@@ -140,22 +120,17 @@ pub fn pinned_notice_stays_on_card(
       cases event
     }
 
-    prove now.generation(badge) >= was.generation(badge)
+    proof writing_keeps_pinned(now, was, before.carry, badge)
   }
 
   carried = site.cards[courier].carried
   carried.is_pinned(badge) and carried.generation(badge) >= generation
 }
 
-// Whether the badge is on the office's pin list, and on any other from this serial on.
-spec fn Site.is_pinned_since(self, badge: Badge, since: Int) -> Bool {
-  @office.known.all.is_pinned(badge)
-    and (every _, lock in @locks {
-      lock.known.all.pins.serial < since or lock.known.all.is_pinned(badge)
-    })
-    and every _, card in @cards {
-      card.carried.pins.serial < since or card.carried.is_pinned(badge)
-    }
+proof fn writing_keeps_pinned(now: Table, was: Table, carry: Size, badge: Badge) {
+  require identical(now, was) or any other: Table { is_written(now, was, other, carry) }
+  require now.is_pinned(badge)
+  claim now.generation(badge) >= was.generation(badge)
 }
 
 // P9: once a mirror has answered `ok`, its target never opens for a grant that either lock would

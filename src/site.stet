@@ -105,6 +105,9 @@ pub fn Site.apply(edit self, event: Event) -> Text {
     or identical(@office.known.all, before.office.known.all)
   claim @carry == before.carry
 
+  // The office makes at most one new pin list.
+  claim @office.is_next_after(before.office)
+
   // P8
   claim if event is :pin(_) | :unpin(_) {
     every badge: Badge {
