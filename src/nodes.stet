@@ -66,13 +66,6 @@ pub spec fn Office.has_signed(self, held: Table) -> Bool {
     and every badge, notice in held.notices { is_signed(@log, badge, notice) }
 }
 
-proof fn revokes_keep_pins(log: [Signing], after: Int, up_to: Int, badge: Badge) {
-  require 0 <= after <= up_to <= log.size, only_revokes(log, after, up_to)
-  claim leaves_pinned(log[..up_to], badge) == leaves_pinned(log[..after], badge)
-
-  if after < up_to { revokes_keep_pins(log, after, up_to - 1, badge) }
-}
-
 // A list that the office made, changed by its next pin or unpin, is the next list that it made.
 proof fn next_list_is_made(log: [Signing], before: PinList, after: PinList) {
   require is_made(log, before), before.serial < after.serial <= log.size
@@ -88,12 +81,6 @@ proof fn next_list_is_made(log: [Signing], before: PinList, after: PinList) {
   }
 
   claim is_made(log, after)
-
-  prove every badge: Badge {
-    after.badges.has(badge) == leaves_pinned(log[..after.serial], badge)
-  } by {
-    revokes_keep_pins(log, before.serial, after.serial - 1, badge)
-  }
 }
 
 // Whether the badge has been on every pin list from the one with this serial on.

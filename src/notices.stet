@@ -155,9 +155,7 @@ pub fn Table.trim(edit self, limit: Size) {
   if @notices.size <= limit { return }
   spec before = @notices
   oldest_first = @notices.entry_list().sorted_by(entry => entry.value.serial)
-  proof permutation_distinct(oldest_first, before.entry_list(), entry => entry.key)
   prove oldest_first.all_distinct(entry => entry.key)
-  prove every entry in oldest_first { before.get(entry.key) == entry.value }
   prove every badge, notice in before {
     any entry in oldest_first { entry.key == badge and entry.value == notice }
   }

@@ -77,6 +77,9 @@ pub fn pinned_notice_shuts_out(
   if notice.generation <= revoked.generation { return true }
   if site.locks.get(lock) is some(door) and door.is_down { return true }
   _ = site.apply(:sync(courier.card))
+
+  // The card now has the notice, so the tap gives it to the lock.
+  prove site.cards.has(courier.card) and not site.cards[courier.card].carried.allows(revoked)
   _ = site.visit(courier, lock)
   for event in between {
     invariant site.locks.has(lock) and not site.locks[lock].known.all.allows(revoked)
