@@ -42,6 +42,7 @@ test "any other arguments are refused before the first event" with scenarios {
     "--carry ''",
     "--carry 1000000000",
     "--carry=1",
+    "--carry=5",
     "--carry 1 --carry 1",
     "--carry 1 1",
     "1 --carry",
@@ -67,8 +68,22 @@ test "lines of spaces are counted, and so is a last line with no LF" with scenar
   expect_refusal("", "  \n".repeat(999) + "lock", "", "line 1000: malformed")
 }
 
+test "extra spaces are skipped, and the longest name and number are read whole" with scenarios {
+  longest = "x".repeat(31) + "y"
+  input = "  revoke   a0 1 \n   \nrevoke a- 1\nrevoke {longest} 1\nrevoke a 1\nrevoke 9 1\n"
+    + "revoke 10 999999999\nrevoke 10 1\nshow  office"
+  stdout = "raised 2\n".repeat(5) + "future 1\nraised 2\n10=2 9=2 a=2 a-=2 a0=2 {longest}=2\n"
+  with_tool(() => {
+    expect run_command("", input: input) == CommandResult { stdout }
+  })
+}
+
 test "a CR isn't part of a line's end" with scenarios {
   expect_refusal("", "lock d\nshow d\r\n", "ok\n", "line 2: malformed")
+}
+
+test "a running lock can be restarted, and nothing is read after a CR" with scenarios {
+  expect_refusal("", "lock d\nrestart d\nshow d\r\nshow d\n", "ok\nok\n", "line 3: malformed")
 }
 
 test "a byte-order mark, a tab or a CR is part of a word, even on the first line" with scenarios {
@@ -95,6 +110,11 @@ test "locks and cards share a namespace" with scenarios {
 
 test "an unknown node stops the run, and blank lines are counted" with scenarios {
   expect_refusal("", "lock d\n\ntap ghost d\nshow d\n", "ok\n", "line 3: unknown")
+}
+
+test "a down lock can crash again, and is still no card to copy" with scenarios {
+  input = "lock d\ncrash d\ncrash d\nissue c ann\ncopy d c\nshow d\n"
+  expect_refusal("", input, "ok\nok\nok\ngrant ann 1\n", "line 5: unknown")
 }
 
 test "a leading zero is malformed" with scenarios {

@@ -94,6 +94,27 @@ test "a mirror doesn't let back in a card that the door has denied" with scenari
   ])
 }
 
+test "a mirror never lowers a generation, and the other way round it raises one" with scenarios {
+  expect_session("", [
+    ("lock east", "ok"),
+    ("lock west", "ok"),
+    ("revoke ann 1", "raised 2"),
+    ("issue a ann", "grant ann 2"),
+    ("load east", "ok"),
+    ("revoke ann 2", "raised 3"),
+    ("load west", "ok"),
+    ("tap a west lost", "deny"),
+    ("mirror east west", "ok"),
+    ("show west", "ann=3"),
+    ("tap a west lost", "deny"),
+    ("tap a east lost", "open"),
+    ("behind ann", "1 east"),
+    ("mirror west east", "ok"),
+    ("tap a east lost", "deny"),
+    ("behind ann", "0"),
+  ])
+}
+
 test "a mirror adds to what only the door had heard" with scenarios {
   expect_session("--carry 1", [
     ("lock east", "ok"),

@@ -94,6 +94,21 @@ test "64 leavers don't bury a pinned notice, and 32 pins leave room for 32 of th
   })
 }
 
+test "the 33rd pin is refused, and a card then drops the oldest of the rest" with scenarios {
+  var steps: List<(Text, Text)> = [("issue c cy", "grant cy 1")], kept = List<Text>()
+  for badge in 100..=132 {
+    steps.push(("revoke {badge} 1", "raised 2"))
+    steps.push(("pin {badge}", if badge < 132 { "pinned 2" } else { "full" }))
+  }
+
+  for badge in 200..=232 { steps.push(("revoke {badge} 1", "raised 2")) }
+  for badge in 100..=131 { kept.push("{badge}=2*") }
+  for badge in 201..=232 { kept.push("{badge}=2") }
+  steps.push(("sync c", "ok"))
+  steps.push(("show c", kept.join(" ")))
+  expect_session("", steps.map(((event, answer)) => (event[..], answer[..])))
+}
+
 // ---- The later pin list wins (R2, R8, P12)
 
 test "a replayed card doesn't undo an unpin" with scenarios {
@@ -218,6 +233,54 @@ test "a pin list and a badge's notice are each merged by their own age" with sce
     ("show b", "ann=2 bob=2*"),
     ("mirror a b", "ok"),
     ("show b", "ann=3 bob=2*"),
+  ])
+}
+
+test "a load catches up with a pin list that a card has already moved on" with scenarios {
+  expect_session("--carry 4", [
+    ("lock d", "ok"),
+    ("issue g guard", "grant guard 1"),
+    ("revoke ann 1", "raised 2"),
+    ("revoke bob 1", "raised 2"),
+    ("revoke cy 1", "raised 2"),
+    ("revoke di 1", "raised 2"),
+    ("revoke ed 1", "raised 2"),
+    ("pin ann", "pinned 2"),
+    ("load d", "ok"),
+    ("unpin ann", "unpinned 2"),
+    ("pin bob", "pinned 2"),
+    ("sync g", "ok"),
+    ("tap g d lost", "open"),
+    ("show d", "ann=2 bob=2* cy=2 di=2 ed=2"),
+    ("unpin bob", "unpinned 2"),
+    ("pin cy", "pinned 2"),
+    ("load d", "ok"),
+    ("show d", "ann=2 bob=2 cy=2* di=2 ed=2"),
+    ("show g", "ann=2 bob=2* di=2 ed=2"),
+    ("tap g d", "open"),
+    ("show g", "ann=2 bob=2 cy=2* ed=2"),
+  ])
+}
+
+test "a pin at the office changes no list that a lock or a card already has" with scenarios {
+  expect_session("--carry 2", [
+    ("lock d", "ok"),
+    ("issue g guard", "grant guard 1"),
+    ("revoke ann 1", "raised 2"),
+    ("pin ann", "pinned 2"),
+    ("unpin ann", "unpinned 2"),
+    ("revoke bob 1", "raised 2"),
+    ("pin bob", "pinned 2"),
+    ("load d", "ok"),
+    ("unpin bob", "unpinned 2"),
+    ("pin ann", "pinned 2"),
+    ("show d", "ann=2 bob=2*"),
+    ("show office", "ann=2* bob=2"),
+    ("tap g d", "open"),
+    ("show g", "ann=2 bob=2*"),
+    ("sync g", "ok"),
+    ("show g", "ann=2* bob=2"),
+    ("show d", "ann=2 bob=2*"),
   ])
 }
 
