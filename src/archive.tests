@@ -1,5 +1,5 @@
-// A tap or a sync reads all of `recent` and the pin list, so this is what keeps each of them quick.
-test "what's kept apart doesn't grow with the other notices, or with pins that were undone" {
+// A tap or a sync reads all of `recent` and the pin list, so neither may grow with the archive.
+test "`recent` stays within twice a card's size, and the pin list holds only the current pins" {
   var archive = Archive.new(3)
   for id in 1..=100 {
     archive.learn("b{id}", Notice { generation: 2, serial: 2 * id })

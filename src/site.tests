@@ -3,6 +3,8 @@ import random
 import ./events { TapEnding }
 import ./notices { Grant }
 
+// ---- Steps
+
 // There are few of each, so that steps often meet.
 type CardId = Int where 0 <= it <= 2
 type LockId = Int where 0 <= it <= 1
@@ -25,6 +27,46 @@ type Step =
   | crash(LockId)
   | restart(LockId)
   | behind(BadgeId)
+
+// A long run draws each kind of step in proportion to its weight. Restarts outweigh crashes, so
+// that the locks are usually running.
+table StepKind | weight: Size {
+  issue        | 1
+  copy_card    | 1
+  revoke       | 4
+  pin          | 4
+  unpin        | 4
+  sync         | 2
+  load         | 1
+  mirror       | 3
+  complete_tap | 4
+  any_tap      | 3
+  crash        | 1
+  restart      | 3
+  behind       | 1
+}
+
+fn random_step(edit rng: random.Rng, kinds: [StepKind]) -> Step {
+  at = rng.weighted(kinds.map(kind => F64(kind.weight))) else panic("a run has some kind of step")
+  (card, lock, badge) = (rng.below(3), rng.below(2), rng.below(5))
+  match kinds[at] {
+    :issue => :issue(card, badge)
+    :copy_card => :copy_card(card, rng.below(3))
+    :revoke => :revoke(badge)
+    :pin => :pin(badge)
+    :unpin => :unpin(badge)
+    :sync => :sync(card)
+    :load => :load(lock)
+    :mirror => :mirror(lock, rng.below(2))
+    :complete_tap => :tap(card, lock, :complete)
+    :any_tap => :tap(card, lock, TapEnding.all[rng.below(3)])
+    :crash => :crash(lock)
+    :restart => :restart(lock)
+    :behind => :behind(badge)
+  }
+}
+
+// ---- The model
 
 // The model is written from SPEC.md, and calls none of the program's code. Its table is a list of
 // rows and a list of pinned badges, which counts the pins and unpins that it has been through.
@@ -191,6 +233,8 @@ fn Model.tap(edit self, card_id: CardId, lock_id: LockId, ending: TapEnding) -> 
   if card.generation >= generation_in(lock.held, card.badge) { "open" } else { "deny" }
 }
 
+// ---- The site against the model
+
 fn Site.answer(edit self, line: Str) -> Text {
   @apply(events.parse(line) else panic("a test's line has words"))
 }
@@ -222,41 +266,23 @@ test "every answer and table is the model's" (carry: Carry, steps: List<Step>) {
 }
 
 // Generated lists are short, and seldom have a card drop a notice that it meets again, or a lock
-// miss an unpin.
+// miss an unpin. Some runs leave out mirrors or pins, so that dropped notices stay missing.
 test "a long run agrees with the model" {
-  (carry, has_pins, has_mirrors) = (each(1..=4), each(false, true), each(false, true))
+  carry = each(1..=4)
+  left_out = each<List<StepKind>>([], [:mirror], [:pin, :unpin], [:mirror, :pin, :unpin])
+  kinds = StepKind.all.filter(kind => not left_out.has(kind))
   var rng = random.new(u64(carry))
-  steps = List.filled_by(3000, _ => random_step(edit rng, has_pins, has_mirrors))
-  expect_same_as_model(carry, steps)
+  expect_same_as_model(carry, List.filled_by(3000, _ => random_step(edit rng, kinds)))
 }
 
-fn random_step(edit rng: random.Rng, has_pins: Bool, has_mirrors: Bool) -> Step {
-  card = rng.below(3)
-  lock = rng.below(2)
-  if has_mirrors and rng.below(12) == 0 { return :mirror(lock, rng.below(2)) }
-  match rng.below(if has_pins { 29 } else { 21 }) {
-    0 => :issue(card, rng.below(5))
-    1 => :copy_card(card, rng.below(3))
-    2 => :load(lock)
-    3 => :crash(lock)
-    4..=6 => :restart(lock)
-    7..=10 => :revoke(rng.below(5))
-    11..=12 => :sync(card)
-    13..=15 => :tap(card, lock, TapEnding.all[rng.below(3)])
-    16 => :behind(rng.below(5))
-    21..=24 => :pin(rng.below(5))
-    25..=28 => :unpin(rng.below(5))
-    else => :tap(card, lock, :complete)
-  }
-}
+// ---- Promises, in runs where the model only writes the lines
 
-// In the next three tests, the model only writes the lines.
 test "no door, however stale, changes a card that has the office's latest news" {
   carry = each(1..=4)
   var (site, model) = start(carry)
   var rng = random.new(u64(carry))
   for _ in 0..1000 {
-    step = random_step(edit rng, has_pins: true, has_mirrors: true)
+    step = random_step(edit rng, StepKind.all)
     _ = site.answer(model.take_step(step).0)
 
     var round = copy site
