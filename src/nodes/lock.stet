@@ -1,0 +1,146 @@
+// A lock, which learns from loads, mirrors and taps, and decides whether to open.
+part of nodes
+
+pub type Lock {
+  pub readonly known: Archive,
+  pub readonly is_down: Bool = false,
+  loaded_serial: Size = 0,  // The office's last serial, when this lock was last loaded.
+}
+  // A lock never forgets a revocation.
+  claim every method {
+    every badge: Badge {
+      @known.all.generation(badge) >= (old self).known.all.generation(badge)
+    }
+  }
+
+pub type Verdict = open | deny | down
+
+pub fn Lock.new(carry: Size) -> Lock {
+  claim result.known.all.is_blank() and not result.is_down
+
+  Lock { known: Archive.new(carry) }
+}
+
+pub fn Lock.crash(edit self) {
+  claim identical(self, Lock { ..old self, is_down: true })
+
+  @is_down = true
+}
+
+pub fn Lock.restart(edit self) {
+  claim identical(self, Lock { ..old self, is_down: false })
+
+  @is_down = false
+}
+
+// Returns false if the lock is down (R7).
+pub fn Lock.load(edit self, office: Office) -> Bool {
+  proved require @follows(office) and @known.carry == office.known.carry
+  claim @follows(office)
+  claim result == not old @is_down
+  claim if result {
+    @known.all.pins == office.known.all.pins and every badge: Badge {
+      @known.all.notices.get(badge) == office.known.all.notices.get(badge)
+    }
+  }
+
+  claim @is_down == old @is_down and @known.carry == old @known.carry
+  claim if old @is_down { identical(self, old self) }
+
+  if @is_down { return false }
+
+  // A lock forgets nothing, so it still has all that its last load gave it.
+  proof office_covers(office, @known.all)
+  news = office.log[@loaded_serial..]
+  if news.size < office.known.all.notices.size {
+    for at, signing in news {
+      invariant office.has_signed(@known.all) and @known.carry == old @known.carry
+      invariant office.known.all.covers(@known.all)
+      invariant only_revokes(office.log, @known.all.pins.serial, @loaded_serial + at)
+      invariant every badge, notice in office.known.all.notices {
+        notice.serial > @loaded_serial + at or @known.all.notices.get(badge) == notice
+      }
+
+      @known.learn(signing.badge, office.known.all.notices[signing.badge])
+
+      // The lock's pin list catches up a change at a time. If it shared the office's, the office's
+      // next pin would have to copy the whole list.
+      serial = @loaded_serial + at + 1
+      if signing.reason is not :revoke and serial > @known.all.pins.serial {
+        spec earlier = @known.all.pins.value
+        @known.set_pin(signing.badge, signing.reason is :pin, serial)
+        proof next_list_is_made(office.log, earlier, @known.all.pins.value)
+      }
+    }
+  } else {
+    // The lock knows nothing that the office doesn't, and a copy of the whole table is quicker.
+    @known = office.known
+  }
+
+  @loaded_serial = office.log.size
+  true
+}
+
+// Returns false if either lock is down (R7). This merges, since a plain copy would forget whatever
+// only this lock had heard (R10).
+pub fn Lock.mirror(edit self, source: Lock) -> Bool {
+  proved require @known.all.agrees_with(source.known.all)
+  claim result == not (old @is_down or source.is_down)
+  claim if result {
+    @known.all.is_merge_of(old @known.all, source.known.all)
+  } else {
+    identical(self, old self)
+  }
+
+  claim @is_down == old @is_down and @known.carry == old @known.carry
+  claim every office: Office {
+    if (old self).follows(office) and source.follows(office) { @follows(office) }
+  }
+
+  if @is_down or source.is_down { return false }
+  @known.merge(source.known.all)
+  true
+}
+
+// R5 to R7
+pub fn Lock.tap(edit self, edit card: Card, ending: TapEnding) -> Verdict {
+  proved require @known.all.agrees_with(card.carried) and card.carried.backs_its_pins()
+  proved require max(@known.all.pin_count(), card.carried.pin_count()) <= pin_limit(@known.carry)
+  claim (result is :down) == (old @is_down or ending is :crash)
+  claim if result is not :down {
+    (result is :open)
+      == ((old self).known.all.allows(card.grant) and (old card).carried.allows(card.grant))
+  }
+
+  // However the tap ends, a running lock learns all that the card carried, and nothing else.
+  claim if not old @is_down {
+    @known.all.is_merge_of((old self).known.all, (old card).carried)
+  }
+
+  claim @is_down == (result is :down)
+  claim if result is :deny { not @known.all.allows(card.grant) }
+  claim if old @is_down { identical(self, old self) }
+  claim if result is :down or ending is :lost { identical(card, old card) }
+  claim if result is not :down and ending is :complete {
+    @known.all.is_merge_of((old card).carried, @known.all)
+      and card.carried.is_kept_of(@known.all, @known.carry)
+  }
+
+  claim card.grant == old card.grant
+  claim every office: Office {
+    if (old self).follows(office) and office.has_signed((old card).carried) {
+      @follows(office) and office.has_signed(card.carried)
+    }
+  }
+
+  if @is_down { return :down }
+  @known.merge(card.carried)
+  if ending is :crash {
+    @crash()
+    return :down
+  }
+
+  verdict: Verdict = if @known.all.allows(card.grant) { :open } else { :deny }
+  if ending is :complete { @known.write_to(edit card.carried) }
+  verdict
+}
