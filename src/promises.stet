@@ -114,7 +114,7 @@ pub fn pinned_notice_stays_on_card(
     spec before = site
     _ = site.apply(event)
     prove site.office.known.all.is_pinned(badge) by { cases event }
-    prove site.office.is_next_after(before.office)
+    prove site.office.has_at_most_one_new_pin_list(before.office)
     proof nodes.pinned_on_next_list(before.office, site.office, badge, since)
     spec (now, was) = (site.cards[courier].carried, before.cards[courier].carried)
     prove now.is_pinned(badge)

@@ -105,8 +105,8 @@ pub fn Site.apply(edit self, event: Event) -> Text {
     or identical(@office.known.all, before.office.known.all)
   claim @carry == before.carry
 
-  // The office makes at most one new pin list.
-  claim @office.is_next_after(before.office)
+  // P11 rests on this.
+  claim @office.has_at_most_one_new_pin_list(before.office)
 
   // P8
   claim if event is :pin(_) | :unpin(_) {

@@ -23,8 +23,16 @@ pub spec fn Office.has_added(self, before: Office, badge: Badge, reason: Reason)
     }
 }
 
+// Whether all that the locks and cards got from `before` is still good with this office, which has
+// made at most one more pin list. Every request to the office leaves it so.
+pub spec fn Office.carries_on_from(self, before: Office) -> Bool {
+  (every lock: Lock { not lock.follows(before) or lock.follows(self) })
+    and (every held: Table { not before.has_signed(held) or @has_signed(held) })
+    and @has_at_most_one_new_pin_list(before)
+}
+
 // Whether every pin list so far is one that `before` had made, or else the latest.
-pub spec fn Office.is_next_after(self, before: Office) -> Bool {
+pub spec fn Office.has_at_most_one_new_pin_list(self, before: Office) -> Bool {
   every pins: PinList {
     not is_made(@log, pins) or is_made(before.log, pins) or pins == @known.all.pins.value
   }
@@ -100,7 +108,7 @@ pub proof fn pinned_on_latest_list(office: Office, badge: Badge) {
 
 pub proof fn pinned_on_next_list(before: Office, after: Office, badge: Badge, since: Int) {
   require before.has_kept_pinned(badge, since),
-    after.is_next_after(before),
+    after.has_at_most_one_new_pin_list(before),
     after.known.all.is_pinned(badge)
   claim after.has_kept_pinned(badge, since)
 }

@@ -54,15 +54,7 @@ pub fn Office.revoke(edit self, badge: Badge, generation: Generation) -> Revocat
     identical(self, old self)
   }
 
-  claim every lock: Lock {
-    if lock.follows(old self) { lock.follows(self) }
-  }
-
-  claim every held: Table {
-    if (old self).has_signed(held) { @has_signed(held) }
-  }
-
-  claim @is_next_after(old self)
+  claim @carries_on_from(old self)
 
   // A raise refuses all of the badge's grants so far, and nobody else's.
   claim every grant: Grant {
@@ -106,15 +98,7 @@ pub fn Office.set_pin(edit self, badge: Badge, is_pinned: Bool) -> Pinning {
   }
 
   claim @known.carry == old @known.carry
-  claim every lock: Lock {
-    if lock.follows(old self) { lock.follows(self) }
-  }
-
-  claim every held: Table {
-    if (old self).has_signed(held) { @has_signed(held) }
-  }
-
-  claim @is_next_after(old self)
+  claim @carries_on_from(old self)
 
   // P8
   claim every other: Badge { @known.all.generation(other) == before.generation(other) }
@@ -131,15 +115,7 @@ fn Office.sign(edit self, badge: Badge, reason: Reason) {
   proved require reason is :revoke or @known.all.notices.has(badge)
   proved require reason is not :pin or @known.all.pin_count() < pin_limit(@known.carry)
   claim @has_added(old self, badge, reason) and @known.carry == old @known.carry
-  claim every lock: Lock {
-    if lock.follows(old self) { lock.follows(self) }
-  }
-
-  claim every held: Table {
-    if (old self).has_signed(held) { @has_signed(held) }
-  }
-
-  claim @is_next_after(old self)
+  claim @carries_on_from(old self)
 
   generation = @known.all.generation(badge) + Int(reason is :revoke)
   @log.push(Signing { badge, reason })
