@@ -4,7 +4,7 @@
 // apart, and a tap or a sync costs the same however many other badges there are. That gives the
 // card what the whole table would, because the office gives a badge's later notice a higher serial:
 // a notice that has dropped out of the latest N can never be among them again.
-import ./notices { Badge, Notice, Serial, Table, newest, pin_limit }
+import ./notices { Badge, Notice, PinChange, Serial, Table, newest, pin_limit }
 
 pub type Archive {
   pub readonly carry: Size,  // How many notices a card holds.
@@ -58,10 +58,10 @@ pub fn Archive.learn(edit self, badge: Badge, notice: Notice) {
   if @recent.notices.size > 2 * @carry { @trim_recent() }
 }
 
-pub fn Archive.set_pin(edit self, badge: Badge, is_pinned: Bool, serial: Size) {
+pub fn Archive.advance_pins(edit self, badge: Badge, change: PinChange, serial: Size) {
   proved require @all.notices.has(badge)
 
-  @all.set_pin(badge, is_pinned, serial)
+  @all.advance_pins(badge, change, serial)
 }
 
 fn Archive.trim_recent(edit self) {

@@ -3,10 +3,10 @@ test "`recent` stays within twice a card's size, and the pin list holds only the
   var archive = Archive.new(3)
   for id in 1..=100 {
     archive.learn("b{id}", Notice { generation: 2, serial: 2 * id })
-    archive.set_pin("b{id}", true, 2 * id)
+    archive.advance_pins("b{id}", :pin, 2 * id)
     expect archive.all.pins.badges.keys() == ["b{id}"]
     archive.learn("b{id}", Notice { generation: 2, serial: 2 * id + 1 })
-    archive.set_pin("b{id}", false, 2 * id + 1)
+    archive.advance_pins("b{id}", :unpin, 2 * id + 1)
     expect archive.recent.notices.size <= 6
   }
 

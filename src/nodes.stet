@@ -4,5 +4,5 @@ part nodes/office, nodes/card, nodes/lock, nodes/history
 
 import ./archive { Archive }
 import ./events { TapEnding }
-import ./notices { Badge, Generation, Grant, Notice, PinList, Table, pin_limit }
+import ./notices { Badge, Generation, Grant, Notice, PinChange, PinList, Table, pin_limit }
 import ./signing { Reason, Signing, is_made, is_signed, next_list_is_made, only_revokes, raises }

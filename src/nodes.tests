@@ -17,14 +17,14 @@ test "only the current generation can be revoked, and only that uses a serial" {
 
 test "a pin or an unpin uses a serial only if it changes the notice" {
   var office = office_that_revoked(["ann", "bob"])
-  expect office.set_pin("cy", each(true, false)) == :no_notice
-  expect office.set_pin("ann", false) == :already(2)
-  expect office.set_pin("ann", true) == :changed(2)
+  expect office.change_pin("cy", each(PinChange.all)) == :no_notice
+  expect office.change_pin("ann", :unpin) == :already(2)
+  expect office.change_pin("ann", :pin) == :changed(2)
   expect office.known.all.notices["ann"] == Notice { generation: 2, serial: 3 }
   expect office.known.all.pins.value == PinList { serial: 3, badges: Set.of(["ann"]) }
-  expect office.set_pin("ann", true) == :already(2)
-  expect office.set_pin("bob", true) == :full
-  expect office.set_pin("ann", false) == :changed(2)
+  expect office.change_pin("ann", :pin) == :already(2)
+  expect office.change_pin("bob", :pin) == :full
+  expect office.change_pin("ann", :unpin) == :changed(2)
   expect office.known.all.notices["ann"] == Notice { generation: 2, serial: 4 }
   expect office.known.all.pins.value == PinList { serial: 4 }
 }
@@ -82,15 +82,15 @@ test "a lock that's down keeps its table, and neither learns nor teaches" {
 
 test "a load brings the office's pin list, even past one that a card has brought" {
   var office = office_that_revoked(["ann", "bob", "cy", "di", "ed"], carry: 4), lock = Lock.new(4)
-  _ = office.set_pin("ann", true)
+  _ = office.change_pin("ann", :pin)
   expect lock.load(office)
-  _ = office.set_pin("ann", false)
-  _ = office.set_pin("bob", true)
+  _ = office.change_pin("ann", :unpin)
+  _ = office.change_pin("bob", :pin)
   var card = office.issue("fay")
   card.sync(edit office)
   if each(false, true) { expect lock.tap(edit card, :lost) == :open }
-  _ = office.set_pin("bob", false)
-  _ = office.set_pin("cy", true)
+  _ = office.change_pin("bob", :unpin)
+  _ = office.change_pin("cy", :pin)
 
   expect lock.load(office)
   expect lock.known.all.pins == office.known.all.pins

@@ -13,6 +13,8 @@ pub data Grant { badge: Badge, generation: Generation }
 // that the office began with has serial 0.
 pub data PinList { serial: Size = 0, badges: Set<Badge> = Set() }
 
+pub type PinChange = pin | unpin
+
 pub type Table {
   pub readonly notices: Map<Badge, Notice> = Map(),
   pub readonly pins: Frozen<PinList> = Frozen.of(PinList {}),  // Shared, to pass on cheaply.
@@ -84,17 +86,23 @@ pub fn Table.learn_pins(edit self, source: Table) {
   if source.pins.serial > @pins.serial { @pins = source.pins }
 }
 
-// Makes the pin list that follows this one, by the pin or the unpin with this serial (R8).
-pub fn Table.set_pin(edit self, badge: Badge, is_pinned: Bool, serial: Size) {
+// Makes the pin list that follows this one, by the change with this serial. Whether the change is
+// allowed is for the office to say (R8).
+pub fn Table.advance_pins(edit self, badge: Badge, change: PinChange, serial: Size) {
   claim @pins.serial == serial and identical(@notices, old @notices)
   claim every other: Badge {
-    @is_pinned(other) == if other == badge { is_pinned } else { (old self).is_pinned(other) }
+    @is_pinned(other) == if other == badge { change is :pin } else { (old self).is_pinned(other) }
   }
 
-  claim @pin_count() == (old self).pin_count() + Int(is_pinned) - Int((old self).is_pinned(badge))
+  claim @pin_count()
+    == (old self).pin_count() + Int(change is :pin) - Int((old self).is_pinned(badge))
 
   @pins.edit_value(pins => {
-    if is_pinned { pins.badges.add(badge) } else { pins.badges.swap_remove(badge) }
+    match change {
+      :pin => pins.badges.add(badge)
+      :unpin => pins.badges.swap_remove(badge)
+    }
+
     pins.serial = serial
   })
 }

@@ -12,10 +12,10 @@ test "a merge keeps each badge's highest generation, with its serial" {
 }
 
 test "between equal generations, a merge keeps the higher serial, pinned or not" {
-  is_later_pinned = each(true, false)
+  (first, second) = each((PinChange.unpin, PinChange.pin), (PinChange.pin, PinChange.unpin))
   var earlier = table_of([("ann", 2, 4)]), later = table_of([("ann", 2, 5)])
-  earlier.set_pin("ann", not is_later_pinned, 4)
-  later.set_pin("ann", is_later_pinned, 5)
+  earlier.advance_pins("ann", first, 4)
+  later.advance_pins("ann", second, 5)
   var merged = copy each(earlier, later)
   merged.merge(later)
   merged.merge(earlier)

@@ -71,7 +71,8 @@ spec fn Site.is_outcome(self, before: Site, event: Event, answer: Text) -> Bool 
         return answer == "full" and identical(self, before)
       }
 
-      answer == "pinned {notice.generation}" and @office.has_added(before.office, badge, :pin)
+      answer == "pinned {notice.generation}"
+        and @office.has_added(before.office, badge, :pin_change(:pin))
     }
     :unpin(badge) => {
       notice = office.notices.get(badge) else return answer == "none" and identical(self, before)
@@ -79,7 +80,8 @@ spec fn Site.is_outcome(self, before: Site, event: Event, answer: Text) -> Bool 
         return answer == "already {notice.generation}" and identical(self, before)
       }
 
-      answer == "unpinned {notice.generation}" and @office.has_added(before.office, badge, :unpin)
+      answer == "unpinned {notice.generation}"
+        and @office.has_added(before.office, badge, :pin_change(:unpin))
     }
     :sync(name) => {
       (some(card), some(was)) = (@cards.get(name), before.cards.get(name)) else return false

@@ -1,9 +1,10 @@
 // The office's log of what it has signed, where a notice's entry is at index `serial - 1`. The
 // functions here are for the proofs, and say what a log implies.
-import ./notices { Badge, Notice, PinList }
+import ./notices { Badge, Notice, PinChange, PinList }
 
-// Why the office signed a notice. A revoke raises the badge, and the others make a later pin list.
-pub type Reason = revoke | pin | unpin
+// Why the office signed a notice. A revoke raises the badge, and a pin change makes a later pin
+// list.
+pub type Reason = revoke | pin_change(PinChange)
 pub data Signing { badge: Badge, reason: Reason }
 
 // How many times the log revokes this badge.
@@ -21,7 +22,7 @@ pub spec fn is_signed(log: [Signing], badge: Badge, notice: Notice) -> Bool {
 // Whether the log's last pin or unpin of this badge is a pin.
 spec fn leaves_pinned(log: [Signing], badge: Badge) -> Bool {
   last = log.last() else return false
-  if last.badge == badge and last.reason is not :revoke { return last.reason is :pin }
+  if last.badge == badge and last.reason is :pin_change(change) { return change is :pin }
   leaves_pinned(log[..log.size - 1], badge)
 }
 
@@ -47,7 +48,7 @@ pub proof fn next_list_is_made(log: [Signing], before: PinList, after: PinList) 
   require every badge: Badge {
     after.badges.has(badge)
       == if badge == log[after.serial - 1].badge {
-        log[after.serial - 1].reason is :pin
+        log[after.serial - 1].reason is :pin_change(:pin)
       } else {
         before.badges.has(badge)
       }

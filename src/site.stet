@@ -140,8 +140,8 @@ pub fn Site.apply(edit self, event: Event) -> Text {
       :already(current) => "already {current}"
       :future(current) => "future {current}"
     }
-    :pin(badge) => pin_answer(@office.set_pin(badge, true), "pinned")
-    :unpin(badge) => pin_answer(@office.set_pin(badge, false), "unpinned")
+    :pin(badge) => pin_answer(@office.change_pin(badge, :pin), "pinned")
+    :unpin(badge) => pin_answer(@office.change_pin(badge, :unpin), "unpinned")
     :sync(name) => {
       edit card = @cards.get(name) else fail BadEvent.unknown
       card.sync(edit @office)

@@ -14,7 +14,7 @@ pub spec fn Office.has_added(self, before: Office, badge: Badge, reason: Reason)
     and (if reason is :revoke {
       now.pins == was.pins
     } else {
-      now.pins.serial == notice.serial and now.is_pinned(badge) == (reason is :pin)
+      now.pins.serial == notice.serial and now.is_pinned(badge) == (reason is :pin_change(:pin))
     })
     and every other: Badge {
       other == badge

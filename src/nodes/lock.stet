@@ -66,9 +66,9 @@ pub fn Lock.load(edit self, office: Office) -> Bool {
       // The lock's pin list catches up a change at a time. If it shared the office's, the office's
       // next pin would have to copy the whole list.
       serial = @loaded_serial + at + 1
-      if signing.reason is not :revoke and serial > @known.all.pins.serial {
+      if signing.reason is :pin_change(change) and serial > @known.all.pins.serial {
         spec earlier = @known.all.pins.value
-        @known.set_pin(signing.badge, signing.reason is :pin, serial)
+        @known.advance_pins(signing.badge, change, serial)
         proof next_list_is_made(office.log, earlier, @known.all.pins.value)
       }
     }

@@ -73,26 +73,26 @@ pub fn Office.revoke(edit self, badge: Badge, generation: Generation) -> Revocat
   :raised(current + 1)
 }
 
-// Pins or unpins a badge's notice (R8).
-pub fn Office.set_pin(edit self, badge: Badge, is_pinned: Bool) -> Pinning {
+// Pins or unpins a badge's notice, if R8 allows it.
+pub fn Office.change_pin(edit self, badge: Badge, change: PinChange) -> Pinning {
   spec before = old @known.all
   claim match result {
     :no_notice => not before.notices.has(badge)
     :already(now) => before.notices.has(badge)
-      and before.is_pinned(badge) == is_pinned
+      and before.is_pinned(badge) == (change is :pin)
       and now == before.generation(badge)
     :full => before.notices.has(badge)
-      and is_pinned
+      and change is :pin
       and not before.is_pinned(badge)
       and before.pin_count() == pin_limit(@known.carry)
     :changed(now) => before.notices.has(badge)
-      and before.is_pinned(badge) != is_pinned
+      and before.is_pinned(badge) != (change is :pin)
       and now == before.generation(badge)
-      and (not is_pinned or before.pin_count() < pin_limit(@known.carry))
+      and (change is :unpin or before.pin_count() < pin_limit(@known.carry))
   }
 
   claim if result is :changed(_) {
-    @has_added(old self, badge, if is_pinned { :pin } else { :unpin })
+    @has_added(old self, badge, :pin_change(change))
   } else {
     identical(self, old self)
   }
@@ -104,16 +104,16 @@ pub fn Office.set_pin(edit self, badge: Badge, is_pinned: Bool) -> Pinning {
   claim every other: Badge { @known.all.generation(other) == before.generation(other) }
 
   notice = @known.all.notices.get(badge) else return :no_notice
-  if @known.all.is_pinned(badge) == is_pinned { return :already(notice.generation) }
-  if is_pinned and @known.all.pin_count() >= pin_limit(@known.carry) { return :full }
+  if @known.all.is_pinned(badge) == (change is :pin) { return :already(notice.generation) }
+  if change is :pin and @known.all.pin_count() >= pin_limit(@known.carry) { return :full }
 
-  @sign(badge, if is_pinned { :pin } else { :unpin })
+  @sign(badge, :pin_change(change))
   :changed(notice.generation)
 }
 
 fn Office.sign(edit self, badge: Badge, reason: Reason) {
   proved require reason is :revoke or @known.all.notices.has(badge)
-  proved require reason is not :pin or @known.all.pin_count() < pin_limit(@known.carry)
+  proved require reason is not :pin_change(:pin) or @known.all.pin_count() < pin_limit(@known.carry)
   claim @has_added(old self, badge, reason) and @known.carry == old @known.carry
   claim @carries_on_from(old self)
 
@@ -121,8 +121,8 @@ fn Office.sign(edit self, badge: Badge, reason: Reason) {
   @log.push(Signing { badge, reason })
   @known.learn(badge, Notice { generation, serial: @log.size })
   prove is_made(@log, @known.all.pins.value)
-  if reason is not :revoke {
-    @known.set_pin(badge, reason is :pin, @log.size)
+  if reason is :pin_change(change) {
+    @known.advance_pins(badge, change, @log.size)
     proof next_list_is_made(@log, (old self).known.all.pins.value, @known.all.pins.value)
   }
 }
