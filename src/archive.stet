@@ -4,7 +4,8 @@
 // apart, and a tap or a sync costs the same however many other badges there are. That gives the
 // card what the whole table would, because the office gives a badge's later notice a higher serial:
 // a notice that has dropped out of the latest N can never be among them again.
-import ./notices { Badge, Notice, PinChange, Serial, Table, newest, pin_limit }
+import ./notices { Badge, Notice, Serial, Table, newest, pin_limit }
+import ./signing { Signing, is_made, next_list_is_made, only_revokes }
 
 pub type Archive {
   pub readonly carry: Size,  // How many notices a card holds.
@@ -32,7 +33,7 @@ pub type Archive {
 
 pub fn Archive.new(carry: Size) -> Archive { Archive { carry } }
 
-pub fn Archive.learn(edit self, badge: Badge, notice: Notice) {
+fn Archive.learn(edit self, badge: Badge, notice: Notice) {
   proved require if @all.notices.get(badge) is some(known) {
     known.is_no_later_than(notice) or notice.is_no_later_than(known)
   }
@@ -58,10 +59,24 @@ pub fn Archive.learn(edit self, badge: Badge, notice: Notice) {
   if @recent.notices.size > 2 * @carry { @trim_recent() }
 }
 
-pub fn Archive.advance_pins(edit self, badge: Badge, change: PinChange, serial: Size) {
-  proved require @all.notices.has(badge)
+// Takes in the log's entry for `serial`. It learns `notice` for that entry's badge, and follows a
+// pin change unless its pin list is already as late.
+pub fn Archive.record(edit self, log: [Signing], serial: Serial, notice: Notice) {
+  proved require serial <= log.size
+  proved require if @all.notices.get(log[serial - 1].badge) is some(known) {
+    known.is_no_later_than(notice) or notice.is_no_later_than(known)
+  }
 
-  @all.advance_pins(badge, change, serial)
+  // The pin list has missed no earlier change.
+  proved require is_made(log, @all.pins.value) and only_revokes(log, @all.pins.serial, serial - 1)
+  claim is_made(log, @all.pins.value) and only_revokes(log, @all.pins.serial, serial)
+
+  entry = log[serial - 1]
+  @learn(entry.badge, notice)
+  if entry.reason is :pin_change(change) and serial > @all.pins.serial {
+    @all.advance_pins(entry.badge, change, serial)
+    proof next_list_is_made(log, (old @all).pins.value, @all.pins.value)
+  }
 }
 
 fn Archive.trim_recent(edit self) {

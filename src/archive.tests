@@ -1,12 +1,16 @@
+// Logs a notice for the badge and records it, as the office does.
+fn Archive.sign(edit self, edit log: List<Signing>, badge: Str, reason: signing.Reason) {
+  log.push(Signing { badge, reason })
+  @record(log, log.size, Notice { generation: 2, serial: log.size })
+}
+
 // A tap or a sync reads all of `recent` and the pin list, so neither may grow with the archive.
 test "`recent` stays within twice a card's size, and the pin list holds only the current pins" {
-  var archive = Archive.new(3)
+  var archive = Archive.new(3), log = List<Signing>()
   for id in 1..=100 {
-    archive.learn("b{id}", Notice { generation: 2, serial: 2 * id })
-    archive.advance_pins("b{id}", :pin, 2 * id)
+    archive.sign(edit log, "b{id}", :pin_change(:pin))
     expect archive.all.pins.badges.keys() == ["b{id}"]
-    archive.learn("b{id}", Notice { generation: 2, serial: 2 * id + 1 })
-    archive.advance_pins("b{id}", :unpin, 2 * id + 1)
+    archive.sign(edit log, "b{id}", :pin_change(:unpin))
     expect archive.recent.notices.size <= 6
   }
 

@@ -187,6 +187,11 @@ pub spec fn Table.is_blank(self) -> Bool {
   @notices.is_empty() and @pins.serial == 0 and @pins.badges.is_empty()
 }
 
+// Whether the two have the same notices and the same pin list.
+pub spec fn Table.is_copy_of(self, other: Table) -> Bool {
+  @pins == other.pins and every badge: Badge { @notices.get(badge) == other.notices.get(badge) }
+}
+
 // Whether merging `other` into this table would add nothing.
 pub spec fn Table.covers(self, other: Table) -> Bool {
   other.pins.is_no_later_than(@pins.value) and every badge, notice in other.notices {

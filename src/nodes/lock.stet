@@ -38,47 +38,43 @@ pub fn Lock.load(edit self, office: Office) -> Bool {
   proved require @follows(office) and @known.carry == office.known.carry
   claim @follows(office)
   claim result == not old @is_down
-  claim if result {
-    @known.all.pins == office.known.all.pins and every badge: Badge {
-      @known.all.notices.get(badge) == office.known.all.notices.get(badge)
-    }
-  }
-
+  claim if result { @known.all.is_copy_of(office.known.all) }
   claim @is_down == old @is_down and @known.carry == old @known.carry
   claim if old @is_down { identical(self, old self) }
 
   if @is_down { return false }
 
-  // A lock forgets nothing, so it still has all that its last load gave it.
+  // The lock knows nothing that the office doesn't, so either way gives it the office's table.
   proof office_covers(office, @known.all)
-  news = office.log[@loaded_serial..]
-  if news.size < office.known.all.notices.size {
-    for at, signing in news {
-      invariant office.has_signed(@known.all) and @known.carry == old @known.carry
-      invariant office.known.all.covers(@known.all)
-      invariant only_revokes(office.log, @known.all.pins.serial, @loaded_serial + at)
-      invariant every badge, notice in office.known.all.notices {
-        notice.serial > @loaded_serial + at or @known.all.notices.get(badge) == notice
-      }
-
-      @known.learn(signing.badge, office.known.all.notices[signing.badge])
-
-      // The lock's pin list catches up a change at a time. If it shared the office's, the office's
-      // next pin would have to copy the whole list.
-      serial = @loaded_serial + at + 1
-      if signing.reason is :pin_change(change) and serial > @known.all.pins.serial {
-        spec earlier = @known.all.pins.value
-        @known.advance_pins(signing.badge, change, serial)
-        proof next_list_is_made(office.log, earlier, @known.all.pins.value)
-      }
-    }
+  if office.log.size - @loaded_serial < office.known.all.notices.size {
+    @replay_news(office)
   } else {
-    // The lock knows nothing that the office doesn't, and a copy of the whole table is quicker.
     @known = office.known
   }
 
   @loaded_serial = office.log.size
   true
+}
+
+// Records what the office has signed since the last load, which is quicker than a copy if there's
+// little of it. The pin list catches up a change at a time, because if the lock shared the
+// office's, the office's next pin would have to copy the whole list.
+fn Lock.replay_news(edit self, office: Office) {
+  proved require @follows(office)
+  claim office.has_signed(@known.all) and @known.all.is_copy_of(office.known.all)
+  claim @is_down == old @is_down and @known.carry == old @known.carry
+
+  proof office_covers(office, @known.all)
+  for at, entry in office.log[@loaded_serial..] {
+    invariant office.has_signed(@known.all) and @known.carry == old @known.carry
+    invariant office.known.all.covers(@known.all)
+    invariant only_revokes(office.log, @known.all.pins.serial, @loaded_serial + at)
+    invariant every badge, notice in office.known.all.notices {
+      notice.serial > @loaded_serial + at or @known.all.notices.get(badge) == notice
+    }
+
+    @known.record(office.log, @loaded_serial + at + 1, office.known.all.notices[entry.badge])
+  }
 }
 
 // Returns false if either lock is down (R7). This merges, since a plain copy would forget whatever

@@ -111,6 +111,7 @@ pub fn Office.change_pin(edit self, badge: Badge, change: PinChange) -> Pinning 
   :changed(notice.generation)
 }
 
+// Logs a new notice for the badge, with the next serial, and stores it.
 fn Office.sign(edit self, badge: Badge, reason: Reason) {
   proved require reason is :revoke or @known.all.notices.has(badge)
   proved require reason is not :pin_change(:pin) or @known.all.pin_count() < pin_limit(@known.carry)
@@ -119,10 +120,5 @@ fn Office.sign(edit self, badge: Badge, reason: Reason) {
 
   generation = @known.all.generation(badge) + Int(reason is :revoke)
   @log.push(Signing { badge, reason })
-  @known.learn(badge, Notice { generation, serial: @log.size })
-  prove is_made(@log, @known.all.pins.value)
-  if reason is :pin_change(change) {
-    @known.advance_pins(badge, change, @log.size)
-    proof next_list_is_made(@log, (old self).known.all.pins.value, @known.all.pins.value)
-  }
+  @known.record(@log, @log.size, Notice { generation, serial: @log.size })
 }
