@@ -4,8 +4,10 @@
 // apart, and a tap or a sync costs the same however many other badges there are. That gives the
 // card what the whole table would, because the office gives a badge's later notice a higher serial:
 // a notice that has dropped out of the latest N can never be among them again.
-import ./notices { Badge, Notice, Serial, Table, newest, pin_limit }
+import ./notices { Badge, Notice, Serial }
+import ./pins { pin_limit }
 import ./signing { Signing, is_made, next_list_is_made, only_revokes }
+import ./tables { Table, newest }
 
 pub type Archive {
   pub readonly carry: Size,  // How many notices a card holds.

@@ -4,5 +4,7 @@ part nodes/office, nodes/card, nodes/lock, nodes/history
 
 import ./archive { Archive }
 import ./events { TapEnding }
-import ./notices { Badge, Generation, Grant, Notice, PinChange, PinList, Table, pin_limit }
+import ./notices { Badge, Generation, Grant, Notice }
+import ./pins { PinChange, PinList, pin_limit }
 import ./signing { Reason, Signing, is_made, is_signed, only_revokes, raises }
+import ./tables { Table }

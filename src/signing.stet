@@ -1,6 +1,7 @@
 // The office's log of what it has signed, where a notice's entry is at index `serial - 1`. The
 // functions here are for the proofs, and say what a log implies.
-import ./notices { Badge, Notice, PinChange, PinList }
+import ./notices { Badge, Notice }
+import ./pins { PinChange, PinList }
 
 // Why the office signed a notice. A revoke raises the badge, and a pin change makes a later pin
 // list.

@@ -3,7 +3,9 @@ part outcomes, promises
 
 import ./events { BadEvent, Event, Name, TapEnding }
 import ./nodes { Card, Lock, Office, Pinning }
-import ./notices { Badge, Grant, Table, pin_limit }
+import ./notices { Badge, Grant }
+import ./pins { pin_limit }
+import ./tables { Table }
 
 const office_name = "office"
 

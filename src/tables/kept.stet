@@ -1,0 +1,45 @@
+// What a card keeps of a merge (R4).
+part of tables
+
+// Whether this is what a card keeps of a merge that gave `whole` (R4): its pin list, all of its
+// pinned notices, and as many of the latest of the rest as there's room for.
+pub spec fn Table.is_kept_of(self, whole: Table, carry: Size) -> Bool {
+  @pins == whole.pins
+    and @notices.size <= carry
+    and @has_pins_of(whole)
+    and (every badge, notice in @notices { whole.notices.get(badge) == notice })
+    and every badge, notice in whole.notices {
+      @notices.has(badge)
+        or (@notices.size == carry
+          and every other, kept in @notices { @is_pinned(other) or notice.serial <= kept.serial })
+    }
+}
+
+// Whether each badge that's pinned in `whole` is pinned here too, with the same notice (P6).
+pub spec fn Table.has_pins_of(self, whole: Table) -> Bool {
+  every badge in whole.pins.badges {
+    @is_pinned(badge) and @notices.get(badge) == whole.notices.get(badge)
+  }
+}
+
+// P7: however many pins there are, a card keeps each of the latest N - P notices in its merge.
+pub proof fn pins_leave_room(kept: Table, whole: Table, carry: Size, badge: Badge, notice: Notice) {
+  require kept.is_kept_of(whole, carry), whole.notices.get(badge) == notice
+  require whole.pin_count() <= pin_limit(carry)
+  require whole.badges_from(notice.serial).size <= carry - pin_limit(carry)
+  claim kept.notices.get(badge) == notice
+
+  // Otherwise this notice and the card's unpinned ones would be more than N - P.
+  if not kept.notices.has(badge) {
+    pigeonhole(
+      kept.notices.keys() + [badge],
+      each_badge => each_badge,
+      whole.pins.badges.keys() + whole.badges_from(notice.serial),
+    )
+  }
+}
+
+// The badges whose notices are at least as late as `serial`.
+spec fn Table.badges_from(self, serial: Serial) -> [Badge] {
+  @notices.keys().filter(badge => @notices.get(badge) is some(notice) and notice.serial >= serial)
+}
