@@ -4,7 +4,7 @@
 // apart, and a tap or a sync costs the same however many other badges there are. That gives the
 // card what the whole table would, because the office gives a badge's later notice a higher serial:
 // a notice that has dropped out of the latest N can never be among them again.
-import ./notices { Badge, Notice, Serial }
+import ./notices { Badge, Notice, Notices, Serial, crowds_out, is_trim_of }
 import ./pins { pin_limit }
 import ./signing { Signing, is_made, next_list_is_made, only_revokes }
 import ./tables { Table, newest }
@@ -12,25 +12,22 @@ import ./tables { Table, newest }
 pub type Archive {
   pub readonly carry: Size,  // How many notices a card holds.
   pub readonly all: Table = Table.new(),
-  recent: Table = Table.new(),
-  last_trim: ProofOnly<Table> = proof_only(Table.new()),  // `recent`, as its last trim left it.
+  recent: Notices = Map(),
+  last_trim: ProofOnly<Notices> = proof_only(Notices()),  // `recent`, as its last trim left it.
 }
   claim @all.backs_its_pins()
 
-  // Only `all` has a pin list.
-  claim @recent.pins.serial == 0
-
   // A replayed card brings no stale notice into `recent`.
-  claim every badge, notice in @recent.notices { @all.notices.get(badge) == notice }
+  claim every badge, notice in @recent { @all.notices.get(badge) == notice }
 
   // `recent` only lacks a notice that a whole card of later ones has crowded out,
   claim every badge, notice in @all.notices {
-    @recent.notices.get(badge) == notice or @last_trim.crowds_out(notice.serial, @carry)
+    @recent.get(badge) == notice or crowds_out(@last_trim, notice.serial, @carry)
   }
 
   // and it still has each of those, or a later one for the same badge.
-  claim every badge, notice in @last_trim.notices {
-    @recent.notices.has(badge) and notice.serial <= @recent.notices[badge].serial
+  claim every badge, notice in @last_trim {
+    @recent.has(badge) and notice.serial <= @recent[badge].serial
   }
 
 pub fn Archive.new(carry: Size) -> Archive { Archive { carry } }
@@ -55,10 +52,10 @@ fn Archive.learn(edit self, badge: Badge, notice: Notice) {
   claim identical(@all.pins, old @all.pins)
 
   if not @all.learn(badge, notice) { return }
-  @recent.learn(badge, notice)
+  notices.learn(edit @recent, badge, notice)
 
   // Otherwise the next tap or sync would have to sort all that had been loaded or revoked.
-  if @recent.notices.size > 2 * @carry { @trim_recent() }
+  if @recent.size > 2 * @carry { @trim_recent() }
 }
 
 // Takes in the log's entry for `serial`. It learns `notice` for that entry's badge, and follows a
@@ -84,13 +81,13 @@ pub fn Archive.record(edit self, log: [Signing], serial: Serial, notice: Notice)
 fn Archive.trim_recent(edit self) {
   claim identical(@all, old @all) and @carry == old @carry
   claim every badge, notice in @all.notices {
-    @recent.notices.has(badge) or @recent.crowds_out(notice.serial, @carry)
+    @recent.has(badge) or crowds_out(@recent, notice.serial, @carry)
   }
 
   spec untrimmed = @recent
-  @recent.trim(@carry)
+  notices.trim(edit @recent, @carry)
   prove every serial: Serial {
-    if @last_trim.crowds_out(serial, @carry) { @recent.crowds_out(serial, @carry) }
+    if crowds_out(@last_trim, serial, @carry) { crowds_out(@recent, serial, @carry) }
   } by {
     trim_still_crowds_out(untrimmed, @recent, @last_trim, [], serial, @carry)
   }
@@ -115,7 +112,7 @@ pub fn Archive.merge(edit self, source: Table) {
     @learn(badge, notice)
   }
 
-  @all.learn_pins(source)
+  @all.learn_pins(source.pins)
 }
 
 // Merges this table into a card's, which then keeps its pinned notices, and the latest of the rest
@@ -126,10 +123,9 @@ pub fn Archive.write_to(edit self, edit carried: Table) {
   claim identical(@all, old @all) and @carry == old @carry
 
   @trim_recent()
-  carried.merge(@recent)
-  carried.learn_pins(@all)
+  carried.merge(@recent, @all.pins)
   prove @all.covers(carried) and carried.pins == @all.pins
-  prove every badge, notice in @recent.notices { carried.notices.get(badge) == notice }
+  prove every badge, notice in @recent { carried.notices.get(badge) == notice }
 
   // The pinned notices are set aside, so that the trim can't drop them.
   spec merged = carried
@@ -171,20 +167,20 @@ pub fn Archive.write_to(edit self, edit carried: Table) {
 // Whatever else the whole table would have added to a card, the trim would have dropped.
 proof fn trim_keeps_the_latest_rest(
   whole: Table,
-  recent: Table,
+  recent: Notices,
   before: Table,
   after: Table,
   places: Size,
 ) {
-  require after.is_trim_of(before, places), whole.covers(before)
+  require is_trim_of(after.notices, before.notices, places), whole.covers(before)
   require every badge in whole.pins.badges { not before.notices.has(badge) }
-  require every badge, notice in recent.notices {
+  require every badge, notice in recent {
     whole.notices.get(badge) == notice
       and (whole.is_pinned(badge) or before.notices.get(badge) == notice)
   }
 
   require every badge, notice in whole.notices {
-    recent.notices.has(badge) or recent.crowds_out(notice.serial, places + whole.pin_count())
+    recent.has(badge) or crowds_out(recent, notice.serial, places + whole.pin_count())
   }
 
   claim every badge, notice in after.notices {
@@ -192,39 +188,48 @@ proof fn trim_keeps_the_latest_rest(
   }
 
   claim every badge, notice in whole.notices {
-    whole.is_pinned(badge) or after.notices.has(badge) or after.crowds_out(notice.serial, places)
+    whole.is_pinned(badge)
+      or after.notices.has(badge)
+      or crowds_out(after.notices, notice.serial, places)
   }
 
   prove every badge, notice in whole.notices {
-    if not recent.notices.has(badge) { after.crowds_out(notice.serial, places) }
+    if not recent.has(badge) { crowds_out(after.notices, notice.serial, places) }
   } by {
-    trim_still_crowds_out(before, after, recent, whole.pins.badges.keys(), notice.serial, places)
+    trim_still_crowds_out(
+      before.notices,
+      after.notices,
+      recent,
+      whole.pins.badges.keys(),
+      notice.serial,
+      places,
+    )
   }
 
   // A stale notice is earlier than one that's crowded out, so the trim has dropped it.
   prove every badge, notice in after.notices { whole.notices.get(badge) == notice }
 }
 
-// If a table and `spared` have a whole card of notices from `serial` on, a trim of that table to
+// If `before` and `spared` have a whole card of notices from `serial` on, a trim of `before` to
 // the places that `spared` leaves keeps nothing earlier.
 proof fn trim_still_crowds_out(
-  before: Table,
-  after: Table,
-  full: Table,
+  before: Notices,
+  after: Notices,
+  full: Notices,
   spared: [Badge],
   serial: Serial,
   limit: Size,
 ) {
-  require after.is_trim_of(before, limit)
-  require full.notices.size == limit + spared.size
-  require every badge in spared { not before.notices.has(badge) }
-  require every badge, _ in full.notices {
-    spared.has(badge) or (before.notices.has(badge) and serial <= before.notices[badge].serial)
+  require is_trim_of(after, before, limit)
+  require full.size == limit + spared.size
+  require every badge in spared { not before.has(badge) }
+  require every badge, _ in full {
+    spared.has(badge) or (before.has(badge) and serial <= before[badge].serial)
   }
 
-  claim after.crowds_out(serial, limit)
+  claim crowds_out(after, serial, limit)
 
-  if every badge, _ in full.notices { after.notices.has(badge) or spared.has(badge) } {
-    pigeonhole(full.notices.keys(), badge => badge, after.notices.keys() + spared)
+  if every badge, _ in full { after.has(badge) or spared.has(badge) } {
+    pigeonhole(full.keys(), badge => badge, after.keys() + spared)
   }
 }

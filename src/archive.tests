@@ -11,7 +11,7 @@ test "`recent` stays within twice a card's size, and the pin list holds only the
     archive.sign(edit log, "b{id}", :pin_change(:pin))
     expect archive.all.pins.badges.keys() == ["b{id}"]
     archive.sign(edit log, "b{id}", :pin_change(:unpin))
-    expect archive.recent.notices.size <= 6
+    expect archive.recent.size <= 6
   }
 
   var carried = Table.new()

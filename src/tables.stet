@@ -2,11 +2,11 @@
 // spec's decide, merge and trim, and the text of `show`. What a card keeps is in tables/kept.stet.
 part tables/kept
 
-import ./notices { Badge, Generation, Grant, Notice, Serial }
+import ./notices { Badge, Generation, Grant, Notice, Notices, Serial, is_trim_of }
 import ./pins { PinChange, PinList, pin_limit }
 
 pub type Table {
-  pub readonly notices: Map<Badge, Notice> = Map(),
+  pub readonly notices: Notices = Map(),
   pub readonly pins: Frozen<PinList> = Frozen.of(PinList {}),  // Shared, to pass on cheaply.
 }
 
@@ -34,8 +34,10 @@ pub fn Table.allows(self, grant: Grant) -> Bool {
 
 // ---- Merge
 
-// P1
-pub fn Table.merge(edit self, source: Table) {
+// P1. The other table comes in its two parts, so that an archive can offer a card just its latest
+// notices, with its whole pin list, and copy neither.
+pub fn Table.merge(edit self, other_notices: Notices, other_pins: Frozen<PinList>) {
+  spec source = Table { notices: other_notices, pins: other_pins }
   claim @is_merge_of(old self, source)
   claim every badge: Badge {
     @notices.has(badge) == ((old self).notices.has(badge) or source.notices.has(badge))
@@ -57,24 +59,18 @@ pub fn Table.merge(edit self, source: Table) {
     @allows(grant) == ((old self).allows(grant) and source.allows(grant))
   }
 
-  for badge, notice in source.notices { @learn(badge, notice) }
-  @learn_pins(source)
+  for badge, notice in other_notices { @learn(badge, notice) }
+  @learn_pins(other_pins)
 }
 
-// Stores a notice and returns true, unless the table's notice for that badge is as new already.
+// Returns false if the table's notice for the badge is as new already.
 pub fn Table.learn(edit self, badge: Badge, notice: Notice) -> ignorable Bool {
-  if @notices.get(badge) is some(known)
-      and (known.generation, known.serial) >= (notice.generation, notice.serial) {
-    return false
-  }
-
-  @notices[badge] = notice
-  true
+  notices.learn(edit @notices, badge, notice)
 }
 
-// Keeps the later of the two tables' pin lists (R2).
-pub fn Table.learn_pins(edit self, source: Table) {
-  if source.pins.serial > @pins.serial { @pins = source.pins }
+// Keeps the later of the two pin lists (R2).
+pub fn Table.learn_pins(edit self, other: Frozen<PinList>) {
+  if other.serial > @pins.serial { @pins = other }
 }
 
 pub spec fn Table.is_merge_of(self, a: Table, b: Table) -> Bool {
@@ -94,40 +90,12 @@ pub spec fn newest(a: Table, b: Table, badge: Badge) -> Notice? {
 
 // P3
 pub fn Table.trim(edit self, limit: Size) {
-  claim @is_trim_of(old self, limit) and identical(@pins, old @pins)
+  claim is_trim_of(@notices, old @notices, limit) and identical(@pins, old @pins)
 
-  if @notices.size <= limit { return }
-  spec before = @notices
-  oldest_first = @notices.entry_list().sorted_by(entry => entry.value.serial)
-  prove oldest_first.all_distinct(entry => entry.key)
-  prove every badge, notice in before {
-    any entry in oldest_first { entry.key == badge and entry.value == notice }
-  }
-
-  for at in 0..oldest_first.size - limit {
-    invariant @notices.size == oldest_first.size - at
-    invariant every i in 0..oldest_first.size { @notices.has(oldest_first[i].key) == (i >= at) }
-    invariant every badge, notice in @notices { before.get(badge) == notice }
-
-    @notices.swap_remove(oldest_first[at].key)
-  }
+  notices.trim(edit @notices, limit)
 }
 
 pub fn Table.forget(edit self, badge: Badge) { @notices.swap_remove(badge) }
-
-// Whether this has the `limit` notices of highest serial in `before`, or all if there are fewer.
-pub spec fn Table.is_trim_of(self, before: Table, limit: Size) -> Bool {
-  @notices.size == min(limit, before.notices.size)
-    and (every badge, notice in @notices { before.notices.get(badge) == notice })
-    and every badge, notice in before.notices {
-      @notices.has(badge) or @crowds_out(notice.serial, limit)
-    }
-}
-
-// Whether the table is full, with notices that are all at least as late as `serial`.
-pub spec fn Table.crowds_out(self, serial: Serial, limit: Int) -> Bool {
-  @notices.size == limit and every _, kept in @notices { serial <= kept.serial }
-}
 
 // ---- Pins
 

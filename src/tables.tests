@@ -7,7 +7,8 @@ fn table_of(rows: [(Str, Generation, Serial)]) -> Table {
 
 test "a merge keeps each badge's highest generation, with its serial" {
   var merged = table_of([("ann", 3, 4), ("bob", 2, 2), ("cy", 2, 3)])
-  merged.merge(table_of([("ann", 2, 1), ("bob", 3, 5), ("di", 2, 6)]))
+  other = table_of([("ann", 2, 1), ("bob", 3, 5), ("di", 2, 6)])
+  merged.merge(other.notices, other.pins)
   expect merged == table_of([("ann", 3, 4), ("bob", 3, 5), ("cy", 2, 3), ("di", 2, 6)])
 }
 
@@ -17,8 +18,8 @@ test "between equal generations, a merge keeps the higher serial, pinned or not"
   earlier.advance_pins("ann", first, 4)
   later.advance_pins("ann", second, 5)
   var merged = copy each(earlier, later)
-  merged.merge(later)
-  merged.merge(earlier)
+  merged.merge(later.notices, later.pins)
+  merged.merge(earlier.notices, earlier.pins)
   expect merged == later
 }
 
