@@ -84,12 +84,11 @@ fn Archive.trim_recent(edit self) {
     @recent.has(badge) or crowds_out(@recent, notice.serial, @carry)
   }
 
-  spec untrimmed = @recent
   notices.trim(edit @recent, @carry)
   prove every serial: Serial {
     if crowds_out(@last_trim, serial, @carry) { crowds_out(@recent, serial, @carry) }
   } by {
-    trim_still_crowds_out(untrimmed, @recent, @last_trim, [], serial, @carry)
+    trim_still_crowds_out(old @recent, @recent, @last_trim, [], serial, @carry)
   }
 
   @last_trim = proof_only(@recent)
@@ -116,7 +115,8 @@ pub fn Archive.merge(edit self, source: Table) {
 }
 
 // Merges this table into a card's, which then keeps its pinned notices, and the latest of the rest
-// (R4).
+// (R4). This edits the archive only to trim `recent`, which changes no answer, and saves the next
+// card from reading and sorting the same surplus notices.
 pub fn Archive.write_to(edit self, edit carried: Table) {
   proved require @all.covers(carried) and @all.pin_count() <= pin_limit(@carry)
   claim carried.is_kept_of(@all, @carry)
@@ -124,45 +124,17 @@ pub fn Archive.write_to(edit self, edit carried: Table) {
 
   @trim_recent()
   carried.merge(@recent, @all.pins)
-  prove @all.covers(carried) and carried.pins == @all.pins
-  prove every badge, notice in @recent { carried.notices.get(badge) == notice }
 
-  // The pinned notices are set aside, so that the trim can't drop them.
-  spec merged = carried
-  for badge in @all.pins.badges {
-    invariant identical(carried.pins, merged.pins)
-    invariant every other: Badge {
-      carried.notices.get(other)
-        == if @all.is_pinned(other) and not _rest.has(other) {
-          none
-        } else {
-          merged.notices.get(other)
-        }
-    }
-
-    carried.forget(badge)
-  }
-
-  spec offered = carried
+  // The pinned notices take their places first, and the rest are trimmed to those that are left.
   places = @carry - @all.pin_count()
-  carried.trim(places)
-  proof trim_keeps_the_latest_rest(@all, @recent, offered, carried, places)
+  carried.set_aside_pinned(@all)
   spec rest = carried
-  for badge in @all.pins.badges {
-    invariant identical(carried.pins, merged.pins)
-    invariant carried.notices.size + _rest.size() == rest.notices.size + @all.pin_count()
-    invariant every other: Badge {
-      carried.notices.get(other)
-        == if @all.is_pinned(other) and not _rest.has(other) {
-          @all.notices.get(other)
-        } else {
-          rest.notices.get(other)
-        }
-    }
-
-    carried.learn(badge, @all.notices[badge])
-  }
+  carried.trim(places)
+  proof trim_keeps_the_latest_rest(@all, @recent, rest, carried, places)
+  carried.add_pinned(@all)
 }
+
+// ---- Why `recent` is enough
 
 // Whatever else the whole table would have added to a card, the trim would have dropped.
 proof fn trim_keeps_the_latest_rest(

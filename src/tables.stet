@@ -95,8 +95,6 @@ pub fn Table.trim(edit self, limit: Size) {
   notices.trim(edit @notices, limit)
 }
 
-pub fn Table.forget(edit self, badge: Badge) { @notices.swap_remove(badge) }
-
 // ---- Pins
 
 // R1

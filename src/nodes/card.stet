@@ -3,6 +3,8 @@ part of nodes
 
 pub type Card { pub readonly grant: Grant, pub readonly carried: Table }
 
+// Merges the office's table into the card. The office is edited only because `write_to` trims its
+// cache of recent notices. Its table stays as it was.
 pub fn Card.sync(edit self, edit office: Office) {
   proved require office.has_signed(@carried)
   claim office.known.all.is_merge_of((old self).carried, office.known.all)

@@ -1,4 +1,4 @@
-// What a card keeps of a merge (R4).
+// What a card keeps of a merge (R4), and the two steps that spare its pinned notices from a trim.
 part of tables
 
 // Whether this is what a card keeps of a merge that gave `whole` (R4): its pin list, all of its
@@ -19,6 +19,33 @@ pub spec fn Table.is_kept_of(self, whole: Table, carry: Size) -> Bool {
 pub spec fn Table.has_pins_of(self, whole: Table) -> Bool {
   every badge in whole.pins.badges {
     @is_pinned(badge) and @notices.get(badge) == whole.notices.get(badge)
+  }
+}
+
+// Removes the notices for the badges that are pinned in `whole`.
+pub fn Table.set_aside_pinned(edit self, whole: Table) {
+  claim identical(@pins, old @pins)
+  claim every badge: Badge {
+    @notices.get(badge) == if whole.is_pinned(badge) { none } else { (old @notices).get(badge) }
+  }
+
+  for badge in whole.pins.badges { @notices.swap_remove(badge) }
+}
+
+// Adds the notices that are pinned in `whole`, once this table's own have been set aside.
+pub fn Table.add_pinned(edit self, whole: Table) {
+  proved require whole.backs_its_pins()
+  proved require every badge in whole.pins.badges { not @notices.has(badge) }
+  claim identical(@pins, old @pins) and @notices.size == old @notices.size + whole.pin_count()
+  claim every badge: Badge {
+    @notices.get(badge)
+      == if whole.is_pinned(badge) { whole.notices.get(badge) } else { (old @notices).get(badge) }
+  }
+
+  for badge in whole.pins.badges {
+    invariant @notices.size + _rest.size() == old @notices.size + whole.pin_count()
+
+    @notices[badge] = whole.notices[badge]
   }
 }
 
