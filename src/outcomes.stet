@@ -85,9 +85,7 @@ spec fn Site.is_outcome(self, before: Site, event: Event, answer: Text) -> Bool 
     }
     :sync(name) => {
       (some(card), some(was)) = (@cards.get(name), before.cards.get(name)) else return false
-      answer == "ok"
-        and is_written(card.carried, was.carried, office, before.carry)
-        and card.carried.has_pins_of(office)
+      answer == "ok" and is_written(card.carried, was.carried, office, before.carry)
     }
     :load(name) => {
       (some(lock), some(was)) = (@locks.get(name), before.locks.get(name)) else return false

@@ -1,5 +1,8 @@
 // Promises about runs of several events. Each function plays such a run, and claims that the
 // promise was kept. They're here to be proved, and the program doesn't call them.
+//
+// The other numbered promises are claims on the code: P1 to P3 in tables.stet, P7 in
+// tables/kept.stet, and P4, P8, P10 and P12 in site.stet.
 part of site
 
 pub data Visit { card: Name, ending: TapEnding }
@@ -7,6 +10,23 @@ pub data Visit { card: Name, ending: TapEnding }
 fn Site.visit(edit self, visit: Visit, lock: Name) -> Text {
   @apply(:tap(visit.card, lock, visit.ending))
 }
+
+// Plays any events and then a tap, at a lock that now refuses `grant`. Returns false if that tap
+// opens it for a card with that grant.
+fn stays_shut(take site: Site, lock: Name, grant: Grant, between: [Event], last: Visit) -> Bool {
+  proved require site.locks.has(lock) and not site.locks[lock].known.all.allows(grant)
+  claim if succeeds { result }
+
+  for event in between {
+    invariant site.locks.has(lock) and not site.locks[lock].known.all.allows(grant)
+
+    _ = site.apply(event)
+  }
+
+  site.visit(last, lock) != "open" or site.cards[last.card].grant != grant
+}
+
+// ---- The numbered promises, in order
 
 // P5: once a lock denies a grant, it never opens for any card with that grant, whatever happens in
 // between.
@@ -21,43 +41,7 @@ pub fn denial_is_final(
 
   if site.visit(first, lock) != "deny" { return true }
   denied = site.cards[first.card].grant
-  for event in between {
-    invariant site.locks.has(lock) and not site.locks[lock].known.all.allows(denied)
-
-    _ = site.apply(event)
-  }
-
-  site.visit(second, lock) != "open" or site.cards[second.card].grant != denied
-}
-
-// Once a card's badge has been revoked and a lock has been loaded, that card never opens it.
-pub fn revoke_and_load_shut_out(
-  take site: Site,
-  lock: Name,
-  revoked: Grant,
-  between: [Event],
-  visit: Visit,
-) -> Bool {
-  claim if succeeds { result }
-
-  if revoked.generation > site.office.known.all.generation(revoked.badge) { return true }
-  _ = site.apply(:revoke(revoked.badge, revoked.generation))
-  if site.apply(:load(lock)) != "ok" { return true }
-  for event in between {
-    invariant site.locks.has(lock) and not site.locks[lock].known.all.allows(revoked)
-
-    _ = site.apply(event)
-  }
-
-  site.visit(visit, lock) != "open" or site.cards[visit.card].grant != revoked
-}
-
-// No replay or crash shuts out a card whose grant the office hasn't revoked.
-pub fn only_revoked_cards_are_denied(take site: Site, lock: Name, visit: Visit) -> Bool {
-  claim if succeeds { result }
-
-  site.visit(visit, lock) != "deny"
-    or not site.office.known.all.allows(site.cards[visit.card].grant)
+  stays_shut(site, lock, denied, between, second)
 }
 
 // P6: if the office's notice that revokes a grant is pinned, a running lock that a synced card taps
@@ -81,13 +65,26 @@ pub fn pinned_notice_shuts_out(
   // The card now has the notice, so the tap gives it to the lock.
   prove site.cards.has(courier.card) and not site.cards[courier.card].carried.allows(revoked)
   _ = site.visit(courier, lock)
-  for event in between {
-    invariant site.locks.has(lock) and not site.locks[lock].known.all.allows(revoked)
+  stays_shut(site, lock, revoked, between, visit)
+}
 
-    _ = site.apply(event)
-  }
+// P9: once a mirror has answered `ok`, its target never opens for a grant that either lock would
+// have denied at that moment.
+pub fn mirror_shuts_out(
+  take site: Site,
+  source: Name,
+  target: Name,
+  refused: Grant,
+  between: [Event],
+  visit: Visit,
+) -> Bool {
+  claim if succeeds { result }
 
-  site.visit(visit, lock) != "open" or site.cards[visit.card].grant != revoked
+  from = site.locks.get(source) else return true
+  to = site.locks.get(target) else return true
+  if from.known.all.allows(refused) and to.known.all.allows(refused) { return true }
+  if site.apply(:mirror(source, target)) != "ok" { return true }
+  stays_shut(site, target, refused, between, visit)
 }
 
 // P11: a card that synced while a badge was pinned carries that badge's notice, or a later one,
@@ -136,29 +133,40 @@ proof fn writing_keeps_pinned(now: Table, was: Table, carry: Size, badge: Badge)
   claim now.generation(badge) >= was.generation(badge)
 }
 
-// P9: once a mirror has answered `ok`, its target never opens for a grant that either lock would
-// have denied at that moment.
-pub fn mirror_shuts_out(
+// P13: `behind` gives the all-clear exactly when the badge has been revoked, and every lock has its
+// latest generation.
+pub fn all_clear_is_true(take site: Site, badge: Badge) -> Bool {
+  claim if succeeds { result }
+
+  latest = site.office.known.all.generation(badge)
+  have_all_heard = site.locks.all((_, lock) => lock.known.all.generation(badge) == latest)
+  (site.apply(:behind(badge)) == "0") == (latest > 1 and have_all_heard)
+}
+
+// ---- Other promises
+
+// Once a card's badge has been revoked and a lock has been loaded, that card never opens it.
+pub fn revoke_and_load_shut_out(
   take site: Site,
-  source: Name,
-  target: Name,
-  refused: Grant,
+  lock: Name,
+  revoked: Grant,
   between: [Event],
   visit: Visit,
 ) -> Bool {
   claim if succeeds { result }
 
-  from = site.locks.get(source) else return true
-  to = site.locks.get(target) else return true
-  if from.known.all.allows(refused) and to.known.all.allows(refused) { return true }
-  if site.apply(:mirror(source, target)) != "ok" { return true }
-  for event in between {
-    invariant site.locks.has(target) and not site.locks[target].known.all.allows(refused)
+  if revoked.generation > site.office.known.all.generation(revoked.badge) { return true }
+  _ = site.apply(:revoke(revoked.badge, revoked.generation))
+  if site.apply(:load(lock)) != "ok" { return true }
+  stays_shut(site, lock, revoked, between, visit)
+}
 
-    _ = site.apply(event)
-  }
+// No replay or crash shuts out a card whose grant the office hasn't revoked.
+pub fn only_revoked_cards_are_denied(take site: Site, lock: Name, visit: Visit) -> Bool {
+  claim if succeeds { result }
 
-  site.visit(visit, target) != "open" or site.cards[visit.card].grant != refused
+  site.visit(visit, lock) != "deny"
+    or not site.office.known.all.allows(site.cards[visit.card].grant)
 }
 
 // R10: a mirror leaves its target with just what the source has for each badge, unless the target
@@ -176,14 +184,4 @@ pub fn mirror_copies(take site: Site, source: Name, target: Name, badge: Badge) 
 
   site.apply(:mirror(source, target)) != "ok"
     or site.locks[target].known.all.notices.get(badge) == original
-}
-
-// P13: `behind` gives the all-clear exactly when the badge has been revoked, and every lock has its
-// latest generation.
-pub fn all_clear_is_true(take site: Site, badge: Badge) -> Bool {
-  claim if succeeds { result }
-
-  latest = site.office.known.all.generation(badge)
-  have_all_heard = site.locks.all((_, lock) => lock.known.all.generation(badge) == latest)
-  (site.apply(:behind(badge)) == "0") == (latest > 1 and have_all_heard)
 }

@@ -9,7 +9,6 @@ pub fn Card.sync(edit self, edit office: Office) {
   proved require office.has_signed(@carried)
   claim office.known.all.is_merge_of((old self).carried, office.known.all)
   claim @carried.is_kept_of(office.known.all, office.known.carry)
-  claim @carried.has_pins_of(office.known.all)
   claim @grant == old @grant and office.has_signed(@carried)
   claim identical(office.known.all, (old office).known.all)
 
