@@ -58,6 +58,15 @@ pub spec fn Lock.follows(self, office: Office) -> Bool {
     }
 }
 
+proof fn merge_still_follows(office: Office, before: Lock, source: Table, after: Lock) {
+  require before.follows(office), office.has_signed(source)
+  require after.known.all.is_merge_of(before.known.all, source)
+  require after.loaded_serial == before.loaded_serial
+  claim after.follows(office)
+
+  office_covers(office, source)
+}
+
 // Nobody is ahead of the office.
 pub proof fn office_covers(office: Office, held: Table) {
   require office.has_signed(held)

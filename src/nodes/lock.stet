@@ -131,6 +131,14 @@ pub fn Lock.tap(edit self, edit card: Card, ending: TapEnding) -> Verdict {
 
   if @is_down { return :down }
   @known.merge(card.carried)
+
+  // This step keeps the last claim's proof quick.
+  prove every office: Office {
+    if (old self).follows(office) and office.has_signed(card.carried) { @follows(office) }
+  } by {
+    merge_still_follows(office, old self, card.carried, self)
+  }
+
   if ending is :crash {
     @crash()
     return :down

@@ -44,8 +44,16 @@ pub fn Table.add_pinned(edit self, whole: Table) {
 
   for badge in whole.pins.badges {
     invariant @notices.size + _rest.size() == old @notices.size + whole.pin_count()
+    invariant every other: Badge {
+      @notices.get(other)
+        == if whole.is_pinned(other) and not _rest.has(other) {
+          whole.notices.get(other)
+        } else {
+          (old @notices).get(other)
+        }
+    }
 
-    @notices[badge] = whole.notices[badge]
+    @learn(badge, whole.notices[badge])
   }
 }
 
