@@ -33,7 +33,6 @@ pub fn trim(edit held: Notices, limit: Size) {
   if held.size <= limit { return }
   spec before = held
   oldest_first = held.entry_list().sorted_by(entry => entry.value.serial)
-  prove oldest_first.all_distinct(entry => entry.key)
   prove every badge, notice in before {
     any entry in oldest_first { entry.key == badge and entry.value == notice }
   }

@@ -110,11 +110,14 @@ pub fn pinned_notice_stays_on_card(
     if event == :unpin(badge) { return true }
     spec before = site
     _ = site.apply(event)
+
+    // The badge is still pinned at the office, so it's on any list that the event made.
     prove site.office.known.all.is_pinned(badge) by { cases event }
-    prove site.office.has_at_most_one_new_pin_list(before.office)
     proof nodes.pinned_on_next_list(before.office, site.office, badge, since)
     spec (now, was) = (site.cards[courier].carried, before.cards[courier].carried)
     prove now.is_pinned(badge)
+
+    // The event either left the card alone or wrote to it, and a write keeps what's pinned.
     prove identical(now, was) or any other: Table { is_written(now, was, other, before.carry) } by {
       cases changed_card(event) == courier
       cases event
